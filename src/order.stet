@@ -1,0 +1,195 @@
+// Finds an order of baths that gives the egg each wanted color in turn, or says why there's none.
+// An order lists every color that the egg has, so it begins with the shell's.
+import ./dyes { ColorId, Routes, Table, later_color_has_route, shell }
+
+pub type Conflict =
+  | unreachable(ColorId)     // No baths lead from the shell to this color.
+  | clash(ColorId, ColorId)  // Neither color can come at any time after the other.
+
+pub data NoOrder { conflicts: List<Conflict> }
+
+pub spec fn is_order(dyes: Table, wanted: [ColorId], order: [ColorId]) -> Bool {
+  order.size > 0
+    and order[0] == shell
+    and dyes.allows(order)
+    and every color in wanted { order.has(color) }
+}
+
+// The conflict names wanted colors, and no order would work even if they were the only ones.
+pub spec fn is_real(dyes: Table, wanted: [ColorId], conflict: Conflict) -> Bool {
+  match conflict {
+    :unreachable(color) => wanted.has(color)
+      and every order: List<ColorId> { not is_order(dyes, [color], order) }
+    :clash(one, other) => wanted.has(one)
+      and wanted.has(other)
+      and every order: List<ColorId> { not is_order(dyes, [one, other], order) }
+  }
+}
+
+pub fn find(dyes: Table, wanted: [ColorId]) -> List<ColorId> {
+  require dyes.size > 0, every color in wanted { color < dyes.size }
+  claim if succeeds { is_order(dyes, wanted, result) }
+  claim if fails NoOrder { conflicts } {
+    conflicts.size > 0 and every conflict in conflicts { is_real(dyes, wanted, conflict) }
+  }
+
+  atlas = atlas_of(dyes)
+  found = conflicts_among(dyes, atlas, wanted)
+  if not found.is_empty() { fail NoOrder { conflicts: found } }
+  join_routes(dyes, atlas, line_up(dyes, atlas, wanted))
+}
+
+// An atlas holds the routes from every color.
+spec fn is_atlas(dyes: Table, atlas: [Routes]) -> Bool {
+  atlas.size == dyes.size
+    and dyes.size > 0
+    and every from in 0..dyes.size { dyes.are_all_routes(atlas[from], from) }
+}
+
+spec fn leads(atlas: [Routes], from: ColorId, to: ColorId) -> Bool {
+  from < atlas.size and to < atlas[from].size and atlas[from][to] is not none
+}
+
+spec fn are_compatible(atlas: [Routes], wanted: [ColorId]) -> Bool {
+  every one in wanted {
+    leads(atlas, shell, one)
+      and every other in wanted { leads(atlas, one, other) or leads(atlas, other, one) }
+  }
+}
+
+fn atlas_of(dyes: Table) -> List<Routes> {
+  require dyes.size > 0
+  claim is_atlas(dyes, result)
+
+  var atlas = List<Routes>()
+  for from in 0..dyes.size {
+    invariant atlas.size == from
+      and every done in 0..from { dyes.are_all_routes(atlas[done], done) }
+
+    atlas.push(dyes.routes_from(from))
+  }
+
+  atlas
+}
+
+fn conflicts_among(dyes: Table, atlas: [Routes], wanted: [ColorId]) -> List<Conflict> {
+  proved require is_atlas(dyes, atlas), every color in wanted { color < dyes.size }
+  claim every conflict in result { is_real(dyes, wanted, conflict) }
+  claim if result.is_empty() { are_compatible(atlas, wanted) }
+
+  var found = List<Conflict>()
+  for at, one in wanted {
+    invariant every conflict in found { is_real(dyes, wanted, conflict) }
+    invariant if found.is_empty() { are_compatible(atlas, wanted[..at]) }
+
+    if atlas[shell][one] is none {
+      proof no_order_reaches(dyes, atlas, one)
+      found.push(:unreachable(one))
+      continue
+    }
+
+    for earlier in 0..at {
+      invariant every conflict in found { is_real(dyes, wanted, conflict) }
+      invariant if found.is_empty() {
+        are_compatible(atlas, wanted[..at]) and every color in wanted[..earlier] {
+          leads(atlas, one, color) or leads(atlas, color, one)
+        }
+      }
+
+      // A color that can't be reached at all has been named already.
+      other = wanted[earlier]
+      if atlas[shell][other] is not none
+          and atlas[one][other] is none
+          and atlas[other][one] is none {
+        proof no_order_has_both(dyes, atlas, other, one)
+        found.push(:clash(other, one))
+      }
+    }
+  }
+
+  found
+}
+
+proof fn order_follows_routes(
+  dyes: Table,
+  atlas: [Routes],
+  order: [ColorId],
+  one: ColorId,
+  other: ColorId,
+) {
+  require is_atlas(dyes, atlas), one < dyes.size, other < dyes.size
+  claim if dyes.allows(order) and order.has(one) and order.has(other) {
+    leads(atlas, one, other) or (order[0] != one and leads(atlas, other, one))
+  }
+
+  if dyes.allows(order) and order.find(one) is some(i) and order.find(other) is some(j) {
+    if i <= j {
+      later_color_has_route(dyes, atlas[one], order, i, j)
+    } else {
+      later_color_has_route(dyes, atlas[other], order, j, i)
+    }
+  }
+}
+
+proof fn no_order_reaches(dyes: Table, atlas: [Routes], color: ColorId) {
+  require is_atlas(dyes, atlas), color < dyes.size, not leads(atlas, shell, color)
+  claim every order: List<ColorId> { not is_order(dyes, [color], order) } by {
+    order_follows_routes(dyes, atlas, order, shell, color)
+  }
+}
+
+proof fn no_order_has_both(dyes: Table, atlas: [Routes], one: ColorId, other: ColorId) {
+  require is_atlas(dyes, atlas), one < dyes.size, other < dyes.size
+  require not leads(atlas, one, other), not leads(atlas, other, one)
+  claim every order: List<ColorId> { not is_order(dyes, [one, other], order) } by {
+    order_follows_routes(dyes, atlas, order, one, other)
+  }
+}
+
+spec fn is_lined_up(atlas: [Routes], stops: [ColorId]) -> Bool {
+  stops.size > 0
+    and stops[0] == shell
+    and every i in 1..stops.size { leads(atlas, stops[i - 1], stops[i]) }
+}
+
+// Puts each color after the last one that leads to it. The next one doesn't lead to it, so it must
+// lead to that one.
+fn line_up(dyes: Table, atlas: [Routes], wanted: [ColorId]) -> List<ColorId> {
+  proved require is_atlas(dyes, atlas), are_compatible(atlas, wanted)
+  claim is_lined_up(atlas, result), every color in wanted { result.has(color) }
+
+  var stops: List<ColorId> = [shell]
+  for at, color in wanted {
+    invariant is_lined_up(atlas, stops)
+    invariant every stop in stops { stop == shell or wanted.has(stop) }
+    invariant every done in wanted[..at] { stops.has(done) }
+
+    var place = stops.size
+    while atlas[stops[place - 1]][color] is none {
+      invariant 1 <= place <= stops.size
+      invariant place == stops.size or leads(atlas, color, stops[place])
+
+      place -= 1
+    }
+
+    stops.insert(place, color)
+  }
+
+  stops
+}
+
+fn join_routes(dyes: Table, atlas: [Routes], stops: [ColorId]) -> List<ColorId> {
+  proved require is_atlas(dyes, atlas), is_lined_up(atlas, stops)
+  claim is_order(dyes, stops, result)
+
+  var order: List<ColorId> = [shell]
+  for at in 1..stops.size {
+    invariant is_order(dyes, stops[..at], order) and order[order.size - 1] == stops[at - 1]
+
+    prove leads(atlas, stops[at - 1], stops[at])
+    route = atlas[stops[at - 1]][stops[at]] else panic("each stop leads to the next")
+    order.extend(route[1..])
+  }
+
+  order
+}
