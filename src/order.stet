@@ -1,6 +1,7 @@
 // Finds an order of baths that gives the egg each wanted color in turn, or says why there's none.
 // An order lists every color that the egg has, so it begins with the shell's.
 import ./dyes { ColorId, Routes, Table, later_color_has_route, shell }
+import ./shortcut
 
 pub type Conflict =
   | unreachable(ColorId)     // No baths lead from the shell to this color.
@@ -36,7 +37,22 @@ pub fn find(dyes: Table, wanted: [ColorId]) -> List<ColorId> {
   atlas = atlas_of(dyes)
   found = conflicts_among(dyes, atlas, wanted)
   if not found.is_empty() { fail NoOrder { conflicts: found } }
+  if shortcut.fewest_baths(dyes, wanted) is some(short) and works(dyes, wanted, short) {
+    return short
+  }
+
   join_routes(dyes, atlas, line_up(dyes, atlas, wanted))
+}
+
+fn works(dyes: Table, wanted: [ColorId], order: [ColorId]) -> Bool {
+  claim result == is_order(dyes, wanted, order)
+
+  if order.is_empty() or order[0] != shell { return false }
+  for at in 1..order.size {
+    if not dyes.covers(order[at], order[at - 1]) { return false }
+  }
+
+  wanted.all(color => order.has(color))
 }
 
 // An atlas holds the routes from every color.

@@ -26,3 +26,66 @@ test "every conflict is named, and no other color" {
     conflicts: [:unreachable(3), :clash(2, 4)],
   }
 }
+
+test "among equally short orders, the dye that's listed first comes first" {
+  dyes = table_of([(red, shell), (green, shell), (red, green), (green, red)])
+  expect find(dyes, [red, green]) == [shell, green, red]
+}
+
+// Tries every order, shortest first. With four colors, none needs more than six baths.
+fn try_everything(pairs: [(ColorId, ColorId)], wanted: [ColorId]) -> List<ColorId>? {
+  var orders: List<List<ColorId>> = [[0]]
+  for _ in 0..=6 {
+    var longer = List<List<ColorId>>()
+    for order in orders {
+      if wanted.all(color => order.has(color)) { return order }
+      for (dye, under) in pairs {
+        if order.last() == under { longer.push(order + [dye]) }
+      }
+    }
+
+    orders = longer
+  }
+
+  none
+}
+
+test "agrees with trying everything, for every table of three dyes" {
+  possible: List<(ColorId, ColorId)> = [
+    (1, 0),
+    (1, 2),
+    (1, 3),
+    (2, 0),
+    (2, 1),
+    (2, 3),
+    (3, 0),
+    (3, 1),
+    (3, 2),
+  ]
+  for pairs in subsets(possible) {
+    dyes = Table { size: 4, pairs: Set.of(pairs) }
+    for wanted in subsets([shell, yellow, green, orange]) {
+      match try_everything(pairs, wanted) {
+        some(best) => expect find(dyes, wanted) == best
+        none => expect find(dyes, wanted) fails NoOrder { .. }
+      }
+    }
+  }
+}
+
+fn subsets<T: Copy>(items: [T]) -> List<List<T>> {
+  var all: List<List<T>> = [[]]
+  for item in items { all += all.map(subset => subset + [item]) }
+  all
+}
+
+test "a table that's too large to search still gets an order" {
+  set_time_limit(120s)
+  var pairs = Set<(ColorId, ColorId)>(), wanted = List<ColorId>()
+  for dye in 1..=20 {
+    wanted.push(dye)
+    for under in 0..=20 { pairs.add((dye, under)) }
+  }
+
+  expect find(Table { size: 21, pairs }, wanted) == [shell] + wanted
+}
