@@ -1,0 +1,33 @@
+test "each spot of a band is in exactly one row of one field" {
+  division = Division { top: 10.0, bottom: 30.0, cut: each(Cut.all), count: each(2, 3, 8) }
+  row_count = each(1, 2, 3)
+  rows = division.fields().flat_map(field => field.rows(row_count))
+  for down in 5..35 {
+    for around in 0..20 {
+      spot = Spot { down: F64(down) + 0.137, around: F64(around) * 0.317 + 0.01 }
+      expect rows.count(row => row.contains(spot)) == if 10 <= down < 30 { 1 } else { 0 }
+    }
+  }
+}
+
+test "lines run between fields, and never through one" {
+  division = Division { top: 10.0, bottom: 30.0, cut: each(Cut.all), count: 4 }
+  fields = division.fields()
+  for (from, to) in division.lines() {
+    for part in [0.1, 0.4, 0.6, 0.9] {
+      spot = from.mix(to, part)
+      expect fields.find_where(field => field.contains(Spot {
+        ..spot,
+        around: spot.around - 0.001,
+      }))
+        != fields.find_where(field => field.contains(Spot { ..spot, around: spot.around + 0.001 }))
+    }
+  }
+}
+
+test "the first repeat faces the front" {
+  expect Division { top: 0.0, bottom: 8.0, cut: :panels, count: 5 }.fields()[0]
+      .middle().around
+      .abs()
+    < 1e-9
+}
