@@ -1,0 +1,129 @@
+// Finds where a motif sits in a field, and how large it can be there.
+import math { pi }
+import ./egg { Egg, Flat, Point, Spot }
+import ./fields { Field }
+import ./motif { Motif, Outline, Scale, subdivided, turned }
+import ./region { Region }
+
+// The space that one motif has to itself.
+pub type Room {
+  field: Field,
+  center: Spot,
+  border: List<Point>,  // a path that ends where it began
+  max_reach: F64,       // A motif that reached farther could meet itself behind the egg.
+}
+
+// A field that narrows to a point has its motif where there's most space. Others have it centered.
+pub fn Room.of_field(egg: Egg, field: Field) -> Room {
+  border = closed_path(egg, region.of_corners(egg, field.corners))
+  is_pointed =
+    field.corners.size == 3 or field.top() < 1e-9 or field.bottom() > egg.tip_to_tip() - 1e-9
+  center = if is_pointed { roomiest_spot(egg, field, border) } else { field.middle() }
+  Room { field, center, border, max_reach: egg.tip_to_tip() / 2.0 }
+}
+
+// An undivided field between a tip and a ring, whose motif sits right on the tip.
+pub fn Room.of_cap(egg: Egg, field: Field, tip: F64, ring: F64) -> Room {
+  rim = region.edge(egg, Spot { down: ring, around: -pi }, Spot { down: ring, around: pi })
+  center = Spot { down: tip, around: 0.0 }
+  Room { field, center, border: closed_path(egg, rim), max_reach: egg.tip_to_tip() }
+}
+
+fn closed_path(egg: Egg, spots: [Spot]) -> List<Point> {
+  (spots + spots.first_items(1)).map(spot => egg.point_at(spot))
+}
+
+// Tries a grid of spots, and then ever finer ones around the best so far.
+fn roomiest_spot(egg: Egg, field: Field, border: [Point]) -> Spot {
+  arounds = field.corners.map(corner => corner.around).sorted_by(around => around)
+  (height, span) = (field.bottom() - field.top(), arounds[arounds.size - 1] - arounds[0])
+  var best = field.middle(), most = distance(egg.point_at(best), border)
+  for round in 0..10 {
+    (start, step) = (best, 0.125 * 0.5.powi(round))
+    for row in -4..=4 {
+      for column in -4..=4 {
+        spot = Spot {
+          down: start.down + height * step * F64(row),
+          around: start.around + span * step * F64(column),
+        }
+
+        if not field.contains(spot) { continue }
+        space = distance(egg.point_at(spot), border)
+        if space > most + 1e-6 {
+          best = spot
+          most = space
+        }
+      }
+    }
+  }
+
+  best
+}
+
+// This is measured straight through the egg, so the distance over the shell is never less.
+fn distance(point: Point, path: [Point]) -> F64 {
+  var least = F64.infinity()
+  for at in 1..path.size {
+    (along, offset) = (path[at] - path[at - 1], point - path[at - 1])
+    shadow = offset.dot(along)
+    part = if shadow <= 0.0 { 0.0 } else { min(shadow / along.length_squared(), 1.0) }
+    least = min(least, (offset - along.scale(part)).length_squared())
+  }
+
+  least.sqrt()
+}
+
+// A motif keeps `gap` away from the lines, which lie astride its room's border.
+pub data Spacing { line_width: F64, gap: F64 }
+
+// Returns none if the motif has to be dropped. `turn` is in degrees, clockwise.
+pub fn Room.fit(self, egg: Egg, motif: Motif, turn: F64, spacing: Spacing) -> Scale? {
+  claim match result {
+    some(scale) => motif.least <= scale <= 100 and @holds(egg, motif, turn, spacing, scale)
+    none => not @holds(egg, motif, turn, spacing, motif.least)
+  }
+
+  // It's only shrunk if one percent more wouldn't fit.
+  claim if result is some(scale) and scale < 100 {
+    not @holds(egg, motif, turn, spacing, scale + 1)
+  }
+
+  if @holds(egg, motif, turn, spacing, 100) { return 100 }
+  if not @holds(egg, motif, turn, spacing, motif.least) { return none }
+
+  var fitting: Scale = motif.least, too_large: Scale = 100
+  while too_large - fitting > 1 {
+    invariant motif.least <= fitting < too_large
+    invariant @holds(egg, motif, turn, spacing, fitting)
+    invariant not @holds(egg, motif, turn, spacing, too_large)
+
+    middle = (fitting + too_large) / 2
+    if @holds(egg, motif, turn, spacing, middle) { fitting = middle } else { too_large = middle }
+  }
+
+  fitting
+}
+
+fn Room.holds(self, egg: Egg, motif: Motif, turn: F64, spacing: Spacing, scale: Scale) -> Bool {
+  if motif.reach() * F64(scale) / 100.0 > @max_reach { return false }
+
+  // The points that are tried are within a gap of each other, so no line can slip between them.
+  margin = spacing.line_width / 2.0 + spacing.gap
+  motif.layers.all(layer => layer.outlines.all(outline => {
+    points =
+      egg.wrap(@center, subdivided(posed(outline, turn, scale), min(spacing.gap, grain(egg))))
+    points.all(point => @field.contains(egg.spot_at(point)) and distance(point, @border) >= margin)
+  }))
+}
+
+// Lays one of a motif's outlines in the room.
+pub fn Room.place(self, egg: Egg, outline: [Flat], turn: F64, scale: Scale) -> Region {
+  region.of_drawing(egg, @center, subdivided(posed(outline, turn, scale), grain(egg)))
+}
+
+// Over this distance the shell is as good as flat.
+fn grain(egg: Egg) -> F64 { egg.width / 50.0 }
+
+fn posed(outline: [Flat], turn: F64, scale: Scale) -> Outline {
+  outline.map(point => turned(point, turn).scale(F64(scale) / 100.0))
+}

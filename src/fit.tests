@@ -1,0 +1,83 @@
+import vectors { vec2 }
+import ./fields { Cut, Division }
+import ./motif { Figure, Layer, Symmetry }
+
+const ball = Egg(40.0, 40.0, 0.5)
+const hen = Egg(58.0, 44.0, 0.56)
+const spacing = Spacing { line_width: 1.0, gap: 0.5 }
+
+fn motif_of(figure: Figure, least: Scale) -> Motif {
+  layer = Layer { name: "", color: 1, outlines: figure.repeated(Symmetry {}) }
+  Motif { name: "", least, layers: [layer] }
+}
+
+fn dot(width: F64, least: Scale = 1) -> Motif { motif_of(:dot(vec2(0.0, 0.0), width), least) }
+
+fn belt_room() -> Room {
+  belt = Division { top: 27.4, bottom: 35.45, cut: :panels, count: 4 }
+  Room.of_field(ball, belt.fields()[0])
+}
+
+test "a motif keeps its size, shrinks or is dropped" {
+  // The belt is 8.05 high, which leaves 6.05 inside the lines and the gaps.
+  room = belt_room()
+  expect room.fit(ball, dot(6.0), 0.0, spacing) == 100
+  expect room.fit(ball, dot(10.0), 0.0, spacing) == 60
+  expect room.fit(ball, dot(10.0, least: 60), 0.0, spacing) == 60
+  expect room.fit(ball, dot(10.0, least: 61), 0.0, spacing) is none
+}
+
+test "a motif is fitted as it's turned" {
+  petal = motif_of(:petal(vec2(0.0, -6.0), vec2(0.0, 6.0), 3.0), 1)
+  expect belt_room().fit(ball, petal, 0.0, spacing) == 50
+  expect belt_room().fit(ball, petal, 90.0, spacing) == 100
+}
+
+test "a dot whose edge goes right around the egg and back into the field doesn't fit" {
+  expect belt_room().fit(ball, dot(80.0 * pi, least: 100), 0.0, spacing) is none
+}
+
+test "a cap holds a motif over the tip" {
+  cap = Division { top: 0.0, bottom: 9.05, cut: :spaces, count: 1 }.fields()[0]
+  expect Room.of_cap(hen, cap, 0.0, 9.05).fit(hen, dot(20.0), 0.0, spacing) == 80
+}
+
+test "motifs shrink toward the tip, and the last is dropped" {
+  wedge = Division { top: 0.0, bottom: 40.0, cut: :panels, count: 16 }.fields()[0]
+  scales =
+    wedge.rows(5).map(row => Room.of_field(hen, row).fit(hen, dot(5.5, least: 30), 0.0, spacing))
+  expect scales is [none, some(small), some(larger), _, some(100)] and small < larger < 100
+}
+
+type Count = Int where 1 <= it <= 12
+type Tenth = Int where 0 <= it <= 9
+type Reach = Int where -15 <= it <= 15
+
+test "a placed motif stays in its field, clear of the lines" (
+  cut: Cut,
+  count: Count,
+  ends: (Tenth, Tenth),
+  corners: [(Reach, Reach); 3],
+  turn: u8,
+) {
+  tenth = hen.tip_to_tip() / 10.0
+  (top, bottom) = (tenth * F64(min(ends.0, ends.1)), tenth * F64(max(ends.0, ends.1) + 1))
+  division = Division { top, bottom, cut, count }
+  field = division.fields()[0]
+  triangle = motif_of(:polygon(corners.map(((x, y)) => vec2(F64(x), F64(y)))), 1)
+  room = Room.of_field(hen, field)
+  scale = room.fit(hen, triangle, F64(turn), spacing) else return
+
+  var on_lines = List<Point>()
+  for (from, to) in division.lines() {
+    for step in 0..=100 { on_lines.push(hen.point_at(from.mix(to, F64(step) / 100.0))) }
+  }
+
+  // Between two points that were tried, up to half of the gap can be lost.
+  clear = (spacing.line_width + spacing.gap) / 2.0
+  for spot in room.place(hen, triangle.layers[0].outlines[0], F64(turn), scale) {
+    point = hen.point_at(spot)
+    expect field.contains(spot) and top + clear < spot.down < bottom - clear
+    expect on_lines.all(other => (other - point).length() > clear)
+  }
+}
