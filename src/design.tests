@@ -1,0 +1,58 @@
+const sample = """
+  egg 58 by 44 widest 56%
+  shell white #fff
+  dye red #c00 covers white
+  lines white width 0.6 gap 0.3
+  motif seed least 40%
+    petal white 0,1 0,4 width 2 mirrored turn 10 times 3
+  band to 25%
+  band to 100% in 6 zigzags
+    ground red white
+    motifs seed -
+    turns 0 180
+    rows 2
+  """
+
+test "a design is read" {
+  design = read(sample)
+  expect design.egg == Egg(58.0, 44.0, 0.56)
+  expect design.spacing == Spacing { line_width: 0.6, gap: 0.3 }
+
+  [cap, band] = design.bands else panic("expected two bands")
+  whole = design.egg.tip_to_tip()
+  expect cap == Band {
+    line: 7,
+    division: Division { top: 0.0, bottom: whole / 4.0, cut: :spaces, count: 1 },
+  }
+
+  expect band.division == Division { top: whole / 4.0, bottom: whole, cut: :zigzags, count: 6 }
+  expect band.grounds == [1, 0] and band.turns == [0.0, 180.0] and band.rows == 2
+  expect band.motifs is [some(seed), none]
+    and seed.least == 40
+    and seed.layers[0].outlines.size == 6
+}
+
+fn complaint(before: Str, after: Str) -> Text {
+  _ = read(sample.replace(before, after)) catch e { return "{e.line else 0}: {e.message}" }
+  "none"
+}
+
+test "a mistake is reported with its line" {
+  expect complaint("egg 58", "// 58") == "0: the design has no 'egg' line"
+  expect complaint("58 by 44", "44 by 58")
+    == "1: an egg's width is from a third of its length to all of it"
+  expect complaint("56%", "56") == "1: expected the widest place, from 30% to 70%, but found '56'"
+  expect complaint("#c00", "#c008") == "3: expected a color such as #c81e1e, but found '#c008'"
+  expect complaint("dye red", "dye white") == "3: there's already a color named 'white'"
+  expect complaint("dye red", "shell red") == "3: there's already a line for 'shell'"
+  expect complaint("covers white", "covers pink") == "3: there's no color named 'pink'"
+  expect complaint("0,1 0,4", "0,1") == "6: a petal takes two points, written like 3,-1.5"
+  expect complaint("0,1 0,4", "0,1 0,1").starts_with("6: none of this shape would show")
+  expect complaint("to 25%", "to 100%") == "8: this band has to end below 100%, where it begins"
+  expect complaint("to 100%", "to 90%") == "8: the bands have to go on to 100%"
+  expect complaint("in 6", "in 0") == "8: expected a whole number from 1 to 360, but found '0'"
+  expect complaint("zigzags", "waves").starts_with("8: expected one of spaces, panels,")
+  expect complaint("seed -", "weed") == "10: there's no motif named 'weed'"
+  expect complaint("rows 2", "ground red") == "12: this band already has a line for 'ground'"
+  expect complaint("rows 2", "rows 2 3") == "12: didn't expect '3'"
+}
