@@ -29,6 +29,9 @@ pub fn Room.of_cap(egg: Egg, field: Field, tip: F64, ring: F64) -> Room {
   Room { field, center, border: closed_path(egg, rim), max_reach: egg.tip_to_tip() }
 }
 
+// How far it is from the room's center to its border.
+pub fn Room.radius(self, egg: Egg) -> F64 { distance(egg.point_at(@center), @border) }
+
 fn closed_path(egg: Egg, spots: [Spot]) -> List<Point> {
   (spots + spots.first_items(1)).map(spot => egg.point_at(spot))
 }

@@ -1,0 +1,145 @@
+// Turns a design into the colored areas on its egg.
+import ./design { Band, Design }
+import ./dyes { ColorId }
+import ./egg { Egg, Spot }
+import ./fields { Field }
+import ./fit { Room }
+import ./motif { Motif, Scale }
+import ./region { Region }
+import ./words { Mistake }
+
+// Patches that are waxed together, such as every copy of one petal in a band.
+pub data Area { name: Text, color: ColorId, regions: List<Region> }
+
+// Copies of a motif that didn't fit as they were drawn. `scale` is none if they were dropped.
+pub data Crowding { band: Int, row: Int?, motif: Text, scale: Scale? }
+
+pub data Layout {
+  areas: List<Area> = [],  // Later areas lie over earlier ones.
+  crowded: Map<Crowding, Int> = Map(),
+}
+
+pub fn lay_out(design: Design) -> Layout {
+  var layout = Layout {}
+  for index, band in design.bands {
+    if is_smothered(design, band) {
+      fail Mistake { line: band.line, message: "this band's fields are narrower than its lines" }
+    }
+
+    layout.add_grounds(design, band, index + 1)
+    layout.add_motifs(design, band, index + 1)
+  }
+
+  lines = dividing_lines(design, design.spacing.line_width)
+  if not lines.is_empty() { layout.add("dividing lines", design.line_color, lines) }
+  layout
+}
+
+pub fn dividing_lines(design: Design, width: F64) -> List<Region> {
+  var lines = List<Region>()
+  for index, band in design.bands {
+    if index > 0 {
+      lines.push(region.ring(design.egg, band.division.top, width))
+    }
+
+    if band.division.inner_ring() is some(down) { lines.push(region.ring(design.egg, down, width)) }
+    for (from, to) in band.division.lines() {
+      lines.push(region.ribbon(design.egg, from, to, width))
+    }
+  }
+
+  lines
+}
+
+// Whether the lines would leave nothing of some field.
+fn is_smothered(design: Design, band: Band) -> Bool {
+  (egg, width, division) = (design.egg, design.spacing.line_width, band.division)
+  if division.cut is :spaces { return division.bottom - division.top <= width }
+
+  var kinds = division.fields().sorted_by(field => field.kind)
+  kinds.dedup_by(field => field.kind)
+  kinds.any(field => Room.of_field(egg, field).radius(egg) <= width / 2.0)
+}
+
+fn Layout.add(edit self, name: Str, color: ColorId, take regions: List<Region>) {
+  if @areas.find_last_where(area => area.name == name and area.color == color) is some(at) {
+    @areas[at].regions.append(regions)
+  } else {
+    @areas.push(Area { name, color, regions })
+  }
+}
+
+fn Layout.add_grounds(edit self, design: Design, band: Band, number: Int) {
+  for index, field in band.division.fields() {
+    color = band.grounds[index % band.grounds.size]
+    name = "band {number}, {design.palette.name(color)} ground"
+    @add(name, color, [region.of_corners(design.egg, field.corners)])
+  }
+}
+
+// A motif as it was fitted into one row of a field. It has no layers if it was dropped.
+data Stamp { scale: Scale?, layers: List<List<Region>> }
+
+fn Layout.add_motifs(edit self, design: Design, band: Band, number: Int) {
+  // Like fields share one fitting, so that they come out exactly alike.
+  var fitted = Map<(Int, Int, Int), List<Stamp>>()
+  for index, field in band.division.fields() {
+    (motif_at, turn_at) = (index % band.motifs.size, index % band.turns.size)
+    motif = band.motifs[motif_at] else continue
+    stamps = fitted.get_or_insert_by((field.kind, motif_at, turn_at), () => {
+      at_front = Field { ..field, corners: shifted(field.corners, -field.middle().around) }
+      rooms_of(design.egg, band, at_front)
+        .map(room => stamp_of(design, room, motif, band.turns[turn_at]))
+    })
+
+    for row, stamp in stamps {
+      @add_stamp(stamp, motif, number, field.middle().around)
+      if stamp.scale != 100 {
+        row_number: Int? = if band.rows > 1 { row + 1 } else { none }
+        @crowded.increment(Crowding {
+          band: number,
+          row: row_number,
+          motif: motif.name,
+          scale: stamp.scale,
+        })
+      }
+    }
+  }
+}
+
+fn Layout.add_stamp(edit self, stamp: Stamp, motif: Motif, band_number: Int, around: F64) {
+  for at, regions in stamp.layers {
+    layer = motif.layers[at]
+    name = "band {band_number}, {motif.name}, shape {at + 1} ({layer.name})"
+    @add(name, layer.color, regions.map(spots => shifted(spots, around)))
+  }
+}
+
+fn rooms_of(egg: Egg, band: Band, field: Field) -> List<Room> {
+  division = band.division
+  if division.cut is :spaces and division.count == 1 and band.rows == 1 {
+    (has_top, has_bottom) = (division.top == 0.0, division.bottom == egg.tip_to_tip())
+    if has_top and not has_bottom {
+      return [Room.of_cap(egg, field, division.top, division.bottom)]
+    }
+
+    if has_bottom and not has_top {
+      return [Room.of_cap(egg, field, division.bottom, division.top)]
+    }
+  }
+
+  field.rows(band.rows).map(row => Room.of_field(egg, row))
+}
+
+fn stamp_of(design: Design, room: Room, motif: Motif, turn: F64) -> Stamp {
+  scale = room.fit(design.egg, motif, turn, design.spacing)
+    else return Stamp { scale: none, layers: [] }
+  layers = motif.layers.map(
+    layer => layer.outlines.map(outline => room.place(design.egg, outline, turn, scale))
+  )
+  Stamp { scale, layers }
+}
+
+fn shifted(spots: [Spot], radians: F64) -> List<Spot> {
+  spots.map(spot => Spot { ..spot, around: spot.around + radians })
+}
