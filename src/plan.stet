@@ -1,0 +1,51 @@
+// A laid-out egg, with an order of baths that gives every one of its areas its color.
+import ./dyes { ColorId, Table }
+import ./layout { Area }
+import ./order { is_order }
+import ./wax { Coat }
+
+pub type Plan {
+  pub readonly areas: List<Area>,
+  pub readonly colors: List<ColorId>,  // the shell's, and then each bath's
+}
+  claim @colors.size > 0 and every area in @areas { @colors.has(area.color) }
+
+pub fn Plan.new(dyes: Table, take areas: List<Area>) -> Plan {
+  require dyes.size > 0, every area in areas { area.color < dyes.size }
+  claim if succeeds {
+    identical(result.areas, old areas) and is_order(dyes, [], result.colors)
+  }
+
+  colors = order.find(dyes, colors_of(areas))
+  Plan { areas, colors }
+}
+
+fn colors_of(areas: [Area]) -> List<ColorId> {
+  claim every area in areas { result.has(area.color) }
+  claim every color in result { areas.any(area => area.color == color) }
+
+  var colors = List<ColorId>()
+  for area in areas { colors.push_unique(area.color) }
+  colors.sort()
+  colors
+}
+
+pub fn Plan.bath_count(self) -> Size { @colors.size - 1 }
+
+pub fn Plan.coat(self, area: Area, stage: Int) -> Coat { wax.coat(@colors, area.color, stage) }
+
+// The positions of the areas to wax before the bath that ends this stage.
+pub fn Plan.to_wax(self, stage: Size) -> List<Size> {
+  require stage < @bath_count()
+  claim every at in 0..@areas.size { result.has(at) == (@coat(@areas[at], stage) == :wax_now) }
+
+  // Wax never seals in the wrong color.
+  claim every at in result { at < @areas.size and @areas[at].color == @colors[stage] }
+
+  var found = List<Size>()
+  for at, area in @areas {
+    if @coat(area, stage) is :wax_now { found.push(at) }
+  }
+
+  found
+}
