@@ -40,8 +40,10 @@ pub fn View.silhouette(self, egg: Egg) -> List<Flat> {
 
 // A region that goes behind the egg can come into view again, a turn later.
 fn side_parts(patch: [Spot], facing: F64) -> List<Region> {
-  [-2.0, -1.0, 0.0, 1.0, 2.0].map(turns => {
-    middle = facing + turns * tau
+  var turns = List<F64>()
+  for spot in patch { turns.push_unique(((spot.around - facing) / tau).round()) }
+  turns.map(turn => {
+    middle = facing + turn * tau
     region.clipped(patch, middle - pi / 2.0, middle + pi / 2.0, spot => spot.around)
   })
 }

@@ -48,3 +48,13 @@ test "no view is a mirror image" {
   expect View.top.project(hen, upper)[0].all(point => point.x > 0.0 and point.y > 0.0)
   expect View.bottom.project(hen, lower)[0].all(point => point.x > 0.0 and point.y < 0.0)
 }
+
+test "a line that winds around the egg is seen on every turn" {
+  coil = region.ribbon(
+    hen,
+    Spot { down: 20.0, around: 0.0 },
+    Spot { down: 60.0, around: -4.0 * tau },
+    1.0,
+  )
+  expect View.back.project(hen, coil).size == 4
+}
