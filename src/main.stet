@@ -1,6 +1,6 @@
-// eggs DESIGN
+// eggs DESIGN SHEET
 //
-// Prints the stages of waxing and dyeing that produce a design.
+// Prints the stages of waxing and dyeing that produce a design, and draws them on an SVG sheet.
 import cli
 import io
 import system
@@ -8,14 +8,16 @@ import ./design
 import ./layout
 import ./plan { Plan }
 import ./report
+import ./sheet
 import ./words { Mistake }
 
 // Plans the waxing and dyeing of an egg.
 data Options {
   design: cli.File,  // the egg, its dyes, its motifs and its bands
+  sheet: cli.File,   // the SVG file to write
 }
 
-Options is cli.Cli { design as "DESIGN" }
+Options is cli.Cli { design as "DESIGN", sheet as "SHEET" }
 
 table Trouble | exit_code: u8 {
   no_order    | 1
@@ -41,11 +43,19 @@ fn run(options: Options) {
     fail Failure { trouble: :no_order, message: report.conflicts(e.conflicts, wanted.palette) }
   }
 
-  io.write_stdout(
-    report.instructions(plan, wanted.palette) + report.crowding(laid_out.crowded)
-  ) catch e {
+  instructions = report.instructions(plan, wanted.palette) + report.crowding(laid_out.crowded)
+  deliver(options, sheet.draw(wanted, plan), instructions) catch io.Error(e) {
     fail Failure { trouble: :lost_output, message: "{e}" }
   }
+}
+
+fn deliver(options: Options, svg: Str, instructions: Str) {
+  if io.is_same_file(options.design.path(), options.sheet.path()) {
+    fail Failure { trouble: :bad_input, message: "the sheet would replace the design" }
+  }
+
+  io.save(options.sheet.path(), svg)
+  io.write_stdout(instructions)
 }
 
 fn main() -> u8 {

@@ -1,5 +1,5 @@
 // These tests run the real main on a simulated machine.
-import server/scenarios { CommandResult, run_command }
+import server/scenarios { CommandResult, read_file, run_command }
 
 const sample = """
   egg 58 by 44
@@ -23,7 +23,7 @@ fn with_design(text: Str, scene: fn()) {
   scenarios.run(main, autostart: false, files: [("in.egg", text)], scene)
 }
 
-fn run_eggs() -> CommandResult { run_command("in.egg") }
+fn run_eggs() -> CommandResult { run_command("in.egg out.svg") }
 
 test "prints the stages, and the motifs that were crowded" with scenarios {
   expected = """
@@ -48,6 +48,7 @@ test "names two colors that can't share an egg" with scenarios {
   stderr = "eggs: no dye order works: neither green nor red can come after the other\n"
   with_design(sample.replace("white orange", "white"), () => {
     expect run_eggs() == CommandResult { exit_code: 1, stderr }
+    expect read_file("out.svg") is none
   })
 }
 
@@ -55,6 +56,7 @@ test "names a color that can't be reached" with scenarios {
   stderr = "eggs: no dye order works: no baths lead from the bare shell to blue\n"
   with_design(sample.replace("dot green", "dot blue"), () => {
     expect run_eggs() == CommandResult { exit_code: 1, stderr }
+    expect read_file("out.svg") is none
   })
 }
 
@@ -75,7 +77,7 @@ test "a mistake in the design, or a missing one, exits with 2" with scenarios {
   with_design(sample.replace("dot green", "dot pink"), () => {
     expect run_eggs()
       == CommandResult { exit_code: 2, stderr: "eggs: line 9: there's no color named 'pink'\n" }
-    expect run_command("x")
+    expect run_command("x out.svg")
       == CommandResult { exit_code: 2, stderr: "eggs: \"x\": no such file or folder\n" }
   })
 }
@@ -87,4 +89,14 @@ test "a damaged design is planned or refused, and never panics" (position: u16, 
   damaged = design.read(input.utf8_lossy()) catch _ { return }
   laid_out = layout.lay_out(damaged) catch _ { return }
   _ = Plan(damaged.palette.dyes, laid_out.areas) catch _ { return }
+}
+
+test "the design is never overwritten, and a sheet that can't be saved exits with 3"
+    with scenarios {
+  with_design(sample, () => {
+    expect run_command("in.egg ./in.egg")
+      == CommandResult { exit_code: 2, stderr: "eggs: the sheet would replace the design\n" }
+    expect read_file("in.egg") == sample
+    expect run_command("in.egg nowhere/out.svg") is CommandResult { exit_code: 3, stdout: "", .. }
+  })
 }

@@ -27,14 +27,15 @@ lines white width 0.6
 band to 100% in 8 panels
   ground red green
 END
-expect_exit 0 "$PROGRAM" in.egg
+expect_exit 0 "$PROGRAM" in.egg sheet.svg
 expect_text out 'Dye order: white > green > red'
+expect_text sheet.svg 'Wax what stays green, then dye the egg red.'
 
 sed 's/covers white green/covers white/' in.egg > clash.egg
-expect_exit 1 "$PROGRAM" clash.egg
+expect_exit 1 "$PROGRAM" clash.egg sheet.svg
 expect_text err 'neither green nor red'
 
-expect_exit 2 "$PROGRAM" missing
+expect_exit 2 "$PROGRAM" missing sheet.svg
 expect_text err 'no such file or folder'
 
 expect_exit 0 "$PROGRAM" --help

@@ -1,0 +1,177 @@
+// Draws the plan as one SVG sheet, with a row of views for each bath and one for the finished egg.
+// Each area's outline is written once for each view, and the rows only say how to paint it.
+import colors { Color, rgb }
+import markup
+import ./design { Design }
+import ./egg { Egg, Flat }
+import ./layout { Area }
+import ./plan { Plan }
+import ./region { Region }
+import ./report
+import ./view { View }
+import ./wax
+
+// These are in the sheet's own units, which are pixels on a screen.
+const margin = 40
+const egg_length = 280
+const column_width = 300
+const row_height = 400
+const title_height = 70
+
+pub fn draw(design: Design, plan: Plan) -> Text {
+  width = 2 * margin + View.all.size * column_width
+  height = title_height + plan.colors.size * row_height
+  title = "Waxing plan for an egg of {design.egg.length} by {design.egg.width} mm"
+  shapes = View.all.map(view => shapes_in(design, plan, view))
+  rows = List.filled_by(plan.colors.size, stage => row(design, plan, stage))
+  sheet: Html = """
+    <svg xmlns="http://www.w3.org/2000/svg" width="{width}" height="{height}" viewBox="0 0 {width} {height}" font-family="Georgia, serif" font-size="15" fill="#33291f">
+    <title>{title}</title>
+    <defs>
+    <radialGradient id="sheen" cx="0.4" cy="0.35" r="0.72">
+    <stop offset="0" stop-color="#fff" stop-opacity="0.16"/>
+    <stop offset="0.5" stop-color="#fff" stop-opacity="0"/>
+    <stop offset="0.5" stop-color="#000" stop-opacity="0"/>
+    <stop offset="1" stop-color="#000" stop-opacity="0.22"/>
+    </radialGradient>
+    {shapes}</defs>
+    <rect width="100%" height="100%" fill="#fff"/>
+    <text x="{margin}" y="48" font-size="28">{title}</text>
+    {rows}</svg>
+
+    """
+  sheet.xml()
+}
+
+fn shapes_in(design: Design, plan: Plan, view: View) -> Html {
+  egg = design.egg
+  var groups = List<Html>()
+  for at, area in plan.areas {
+    groups.push("<g id='{view}-{at}'>\n{paths(egg, view, area.regions)}</g>\n")
+  }
+
+  pencil = paths(egg, view, layout.dividing_lines(design, 0.5 / magnification(egg)))
+  rim = path(egg, view.silhouette(egg))
+  "{groups}<g id='{view}-pencil'>\n{pencil}</g>\n<g id='{view}-rim'>{rim}</g>\n"
+}
+
+fn magnification(egg: Egg) -> F64 { F64(egg_length) / egg.length }
+
+fn paths(egg: Egg, view: View, regions: [Region]) -> List<Html> {
+  regions.flat_map(patch => view.project(egg, patch).map(outline => path(egg, outline)))
+}
+
+fn path(egg: Egg, outline: [Flat]) -> Html {
+  var points: List<Text> = outline.map(point => {
+    shown = point.scale(magnification(egg))
+    "{shown.x.to_fixed(1)},{shown.y.to_fixed(1)}"
+  })
+
+  points.dedup()
+  "<path d='M{points.join(" ")}Z'/>\n"
+}
+
+fn row(design: Design, plan: Plan, stage: Size) -> Html {
+  var views = List<Html>()
+  for column, view in View.all {
+    x = margin + column * column_width + column_width / 2
+    views.push(
+      "<g transform='translate({x} {80 + egg_length / 2})'>\n{picture(design, plan, stage, view)}</g>\n"
+    )
+  }
+
+  """
+    <g id="stage-{stage + 1}" transform="translate(0 {title_height + stage * row_height})">
+    <path d="M{margin},0 h{View.all.size * column_width}" stroke="#d8cfc0"/>
+    <text x="{margin}" y="32" font-size="20">{report.step(plan, design.palette, stage)}</text>
+    {legend(design, plan, stage)}{views}</g>
+
+    """
+}
+
+fn picture(design: Design, plan: Plan, stage: Size, view: View) -> Html {
+  var layers = List<Html>()
+  for at, area in plan.areas {
+    // The thin stroke closes the cracks that a renderer leaves between neighbors.
+    paint = "{paint_of(design, plan, area, stage)}"
+    layers.push("<use href='#{view}-{at}' fill='{paint}' stroke='{paint}'/>\n")
+  }
+
+  // Until the dividing lines are waxed, she needs to see where they'll go.
+  if stage < plan.bath_count() and wax.coat(plan.colors, design.line_color, stage) is :bare {
+    layers.push("<use href='#{view}-pencil' fill='#555'/>\n")
+  }
+
+  """
+    <g stroke-width="0.4" stroke-linejoin="round">
+    {layers}</g>
+    <use href="#{view}-rim" fill="url(#sheen)" stroke="#6b5f52" stroke-width="1.2"/>
+    <text y="{egg_length / 2 + 24}" text-anchor="middle" font-style="italic">{view.name}</text>
+
+    """
+}
+
+// An area that's under wax shows the color that it was sealed in, and a bare one shows the last
+// bath.
+fn paint_of(design: Design, plan: Plan, area: Area, stage: Size) -> Color {
+  match plan.coat(area, stage) {
+    :bare => egg_color(design, plan, stage)
+    :wax_now => wax_color(design, plan, stage)
+    :waxed_earlier => design.palette.swatches[area.color].color
+  }
+}
+
+fn egg_color(design: Design, plan: Plan, stage: Size) -> Color {
+  design.palette.swatches[plan.colors[stage]].color
+}
+
+const soot = rgb(43, 29, 18)
+const markers = [rgb(0, 229, 255), rgb(255, 0, 204), rgb(118, 255, 3), rgb(41, 41, 255)]
+
+// New wax is drawn dark, as it comes from the stylus, unless the egg already has a color like that.
+fn wax_color(design: Design, plan: Plan, stage: Size) -> Color {
+  on_egg = List.filled_by(stage + 1, earlier => egg_color(design, plan, earlier))
+  if contrast(soot, on_egg) > 0.25 { return soot }
+  markers.max_by(marker => contrast(marker, on_egg)) else panic("there are markers")
+}
+
+// The distance in Oklab to the nearest of the others. Black is 1 away from white.
+fn contrast(color: Color, others: [Color]) -> F64 {
+  (lightness, a, b) = color.to_oklab()
+  var least = F64.infinity()
+  for other in others {
+    (other_lightness, other_a, other_b) = other.to_oklab()
+    least = min(least, (lightness - other_lightness).hypot(a - other_a).hypot(b - other_b))
+  }
+
+  least
+}
+
+fn legend(design: Design, plan: Plan, stage: Size) -> List<Html> {
+  if stage == plan.bath_count() { return [] }
+
+  var keys = List<Html>()
+  if not plan.to_wax(stage).is_empty() {
+    keys.push(key(0, "wax now", [wax_color(design, plan, stage)]))
+  }
+
+  keys.push(key(keys.size, "leave bare", [egg_color(design, plan, stage)]))
+
+  var sealed = List<Color>()
+  for earlier in 0..stage {
+    if not plan.to_wax(earlier).is_empty() { sealed.push(egg_color(design, plan, earlier)) }
+  }
+
+  if not sealed.is_empty() { keys.push(key(keys.size, "already under wax", sealed)) }
+  keys
+}
+
+fn key(position: Int, label: Str, paints: [Color]) -> Html {
+  var x = margin + 130 * position, squares = List<Html>()
+  for paint in paints {
+    squares.push("<rect x='{x}' y='45' width='16' height='16' fill='{paint}' stroke='#6b5f52'/>")
+    x += 20
+  }
+
+  "{squares}<text x='{x + 4}' y='58'>{label}</text>\n"
+}
