@@ -19,8 +19,8 @@ motif rose least 60%
   petal green 6.2,6.2 11,11 width 2.4 times 4
 
 motif sprig least 35%
-  petal green 0.3,-2.6 3.8,1.2 width 1.8 mirrored
-  petal yellow 0,-1.6 0,2.8 width 1.6
+  petal green 0.2,-1.6 3.6,0.8 width 1.5 mirrored
+  petal yellow 0,-1.1 0,1.8 width 1.2
 
 motif seed
   dot white 0,0 width 1.2
