@@ -6,13 +6,15 @@ import ./egg { Egg, Flat, Spot }
 import ./region { Region }
 
 // The end views are what you see if you face the front, and tip that end toward you.
-pub type View = front | back | top | bottom
+pub type View = front | right | back | left | top | bottom
 
 // The parts of a region that face the viewer.
 pub fn View.project(self, egg: Egg, patch: [Spot]) -> List<List<Flat>> {
   parts = match self {
     :front => side_parts(patch, 0.0)
+    :right => side_parts(patch, pi / 2.0)
     :back => side_parts(patch, pi)
+    :left => side_parts(patch, -pi / 2.0)
     :top => [region.clipped(patch, 0.0, egg.down_to_widest(), spot => spot.down)]
     :bottom => [region.clipped(patch, egg.down_to_widest(), egg.tip_to_tip(), spot => spot.down)]
   }
@@ -23,6 +25,9 @@ pub fn View.project(self, egg: Egg, patch: [Spot]) -> List<List<Flat>> {
 }
 
 pub fn View.silhouette(self, egg: Egg) -> List<Flat> {
+  // An egg has the same outline from every side.
+  if self is :right | :left { return View.front.silhouette(egg) }
+
   (widest, bottom) = (egg.down_to_widest(), egg.tip_to_tip())
   rim = if self is :front | :back {
     region.edge(egg, Spot { down: 0.0, around: pi / 2.0 }, Spot { down: bottom, around: pi / 2.0 })
@@ -65,7 +70,9 @@ fn View.flatten(self, egg: Egg, spot: Spot) -> Flat {
   point = egg.point_at(spot)
   match self {
     :front => vec2(point.x, -point.z)
+    :right => vec2(-point.y, -point.z)
     :back => vec2(-point.x, -point.z)
+    :left => vec2(point.y, -point.z)
     :top => vec2(point.x, point.y)
     :bottom => vec2(point.x, -point.y)
   }

@@ -33,6 +33,8 @@ test "a dot is seen whole from its own side, and not at all from the other" {
   (near, far, dot) = each(
     (View.front, View.back, dot_at(hen.down_to_widest(), 0.0)),
     (View.back, View.front, dot_at(hen.down_to_widest(), -pi)),
+    (View.right, View.left, dot_at(hen.down_to_widest(), pi / 2.0)),
+    (View.left, View.right, dot_at(hen.down_to_widest(), 1.5 * pi)),
     (View.top, View.bottom, dot_at(0.0, 0.0)),
     (View.bottom, View.top, dot_at(hen.tip_to_tip(), 0.0)),
   )
@@ -42,9 +44,11 @@ test "a dot is seen whole from its own side, and not at all from the other" {
 
 test "no view is a mirror image" {
   (upper, lower) = (dot_at(20.0, 0.7), dot_at(60.0, 0.7))
-  expect View.front.project(hen, upper)[0].all(point => point.x > 0.0 and point.y < 0.0)
-  expect View.back.project(hen, dot_at(20.0, pi + 0.7))[0]
-    .all(point => point.x > 0.0 and point.y < 0.0)
+  for quarter, side in [View.front, View.right, View.back, View.left] {
+    dot = dot_at(20.0, 0.7 + F64(quarter) * pi / 2.0)
+    expect side.project(hen, dot)[0].all(point => point.x > 0.0 and point.y < 0.0)
+  }
+
   expect View.top.project(hen, upper)[0].all(point => point.x > 0.0 and point.y > 0.0)
   expect View.bottom.project(hen, lower)[0].all(point => point.x > 0.0 and point.y < 0.0)
 }
