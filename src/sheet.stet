@@ -97,9 +97,8 @@ fn picture(design: Design, plan: Plan, stage: Size, view: View) -> Html {
     layers.push("<use href='#{view}-{at}' fill='{paint}' stroke='{paint}'/>\n")
   }
 
-  // Until the dividing lines are waxed, she needs to see where they'll go.
-  if stage < plan.bath_count() and wax.coat(plan.colors, design.line_color, stage) is :bare {
-    layers.push("<use href='#{view}-pencil' fill='#555'/>\n")
+  if pencil_color(design, plan, stage) is some(pencil) {
+    layers.push("<use href='#{view}-pencil' fill='{pencil}'/>\n")
   }
 
   """
@@ -135,6 +134,17 @@ fn wax_color(design: Design, plan: Plan, stage: Size) -> Color {
   markers.max_by(marker => contrast(marker, on_egg)) else panic("there are markers")
 }
 
+const pencils = [rgb(100, 100, 110), rgb(200, 200, 210)]
+
+// Until the dividing lines are waxed, the decorator needs to see where they'll go.
+fn pencil_color(design: Design, plan: Plan, stage: Size) -> Color? {
+  if stage == plan.bath_count() or wax.coat(plan.colors, design.line_color, stage) is not :bare {
+    return none
+  }
+
+  pencils.max_by(pencil => contrast(pencil, [egg_color(design, plan, stage)]))
+}
+
 // The distance in Oklab to the nearest of the others. Black is 1 away from white.
 fn contrast(color: Color, others: [Color]) -> F64 {
   (lightness, a, b) = color.to_oklab()
@@ -156,6 +166,9 @@ fn legend(design: Design, plan: Plan, stage: Size) -> List<Html> {
   }
 
   keys.push(key(keys.size, "leave bare", [egg_color(design, plan, stage)]))
+  if pencil_color(design, plan, stage) is some(pencil) {
+    keys.push(key(keys.size, "pencil only", [pencil]))
+  }
 
   var sealed = List<Color>()
   for earlier in 0..stage {

@@ -63,6 +63,12 @@ test "wax on a dark egg is drawn in a bright color" {
 test "lines are penciled in until they're waxed" {
   (wanted, plan) = planned("orange", "green", "black")
   expect draw(wanted, plan).count("#front-pencil") == 2
+  expect draw(wanted, plan).count(">pencil only<") == 2
+}
+
+test "pencil is dark on a light egg, and light on a dark one" {
+  (wanted, plan) = planned("<bleach&>", "green", "black")
+  expect pencil_color(wanted, plan, 0) == pencils[0] and pencil_color(wanted, plan, 3) == pencils[1]
 }
 
 test "a color's name can't break the SVG" {
