@@ -58,7 +58,8 @@ fn rounded(egg: Egg, part: [Spot]) -> Region {
   var spots = List<Spot>()
   for at, from in part {
     to = part[(at + 1) % part.size]
-    sideways = (to.around - from.around) * egg.point_at(from).xy().length()
+    radius = min(egg.point_at(from).xy().length(), egg.point_at(to).xy().length())
+    sideways = (to.around - from.around) * radius
     is_long = sideways.hypot(to.down - from.down) > egg.width / 25.0
     if is_long { spots += region.edge(egg, from, to) } else { spots.push(from) }
   }

@@ -62,3 +62,8 @@ test "a line that winds around the egg is seen on every turn" {
   )
   expect View.back.project(hen, coil).size == 4
 }
+
+test "a fine line stays straight as it reaches the tip" {
+  line = region.ribbon(hen, Spot { down: 0.0, around: 0.0 }, Spot { down: 20.0, around: 0.0 }, 0.1)
+  expect View.top.project(hen, line)[0].all(point => point.x.abs() < 0.051)
+}
