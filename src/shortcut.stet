@@ -2,18 +2,19 @@
 // search may give up, and it only ever improves on an order that's known already.
 import ./dyes { ColorId, Table, shell }
 
-// This is enough to try everything for a palette of 15 colors, which has 15 * 2^14 states.
-const max_states = 250_000
+// The budget is for states times colors, since that's how the memory grows. This is enough to try
+// everything for a palette of 15 colors, which has 15 * 2^14 states.
+const full_budget = 4_000_000
 
 // The egg's color, and the wanted colors that it hasn't had yet.
 data State { color: ColorId, missing: List<ColorId> }
 data Step { state: State, previous: Size? }
 
-pub fn fewest_baths(dyes: Table, wanted: [ColorId], budget: Int = max_states) -> List<ColorId>? {
+pub fn fewest_baths(dyes: Table, wanted: [ColorId], budget: Int = full_budget) -> List<ColorId>? {
   start = State { color: shell, missing: wanted.filter(color => color != shell) }
   var steps: List<Step> = [Step { state: start, previous: none }], seen = Set.of([start])
   var at: Size = 0
-  while at < steps.size and steps.size <= budget {
+  while at < steps.size and steps.size * dyes.size <= budget {
     state = steps[at].state
     if state.missing.is_empty() { return colors_up_to(steps, at) }
     for dye in 0..dyes.size {
