@@ -8,8 +8,9 @@ import ./motif { Motif, Scale }
 import ./region { Region }
 import ./words { Mistake }
 
-// Patches that are waxed together, such as every copy of one petal in a band.
-pub data Area { name: Text, color: ColorId, regions: List<Region> }
+// Patches that are waxed together, such as every copy of one petal in a band. A ground's regions
+// may share an edge, but never overlap.
+pub data Area { name: Text, color: ColorId, regions: List<Region>, is_ground: Bool = false }
 
 // Copies of a motif that didn't fit as they were drawn. `scale` is none if they were dropped.
 pub data Crowding { band: Int, row: Int?, motif: Text, scale: Scale? }
@@ -31,7 +32,10 @@ pub fn lay_out(design: Design) -> Layout {
   }
 
   lines = dividing_lines(design, design.spacing.line_width)
-  if not lines.is_empty() { layout.add("dividing lines", design.line_color, lines) }
+  if not lines.is_empty() {
+    layout.add(Area { name: "dividing lines", color: design.line_color, regions: lines })
+  }
+
   layout
 }
 
@@ -61,11 +65,12 @@ fn is_smothered(design: Design, band: Band) -> Bool {
   kinds.any(field => Room.of_field(egg, field).radius(egg) <= width / 2.0)
 }
 
-fn Layout.add(edit self, name: Str, color: ColorId, take regions: List<Region>) {
-  if @areas.find_last_where(area => area.name == name and area.color == color) is some(at) {
-    @areas[at].regions.append(regions)
+fn Layout.add(edit self, take area: Area) {
+  if @areas.find_last_where(other => other.name == area.name and other.color == area.color)
+      is some(at) {
+    @areas[at].regions.append(area.regions)
   } else {
-    @areas.push(Area { name, color, regions })
+    @areas.push(area)
   }
 }
 
@@ -73,7 +78,8 @@ fn Layout.add_grounds(edit self, design: Design, band: Band, number: Int) {
   for index, field in band.division.fields() {
     color = band.grounds[index % band.grounds.size]
     name = "band {number}, {design.palette.name(color)} ground"
-    @add(name, color, [region.of_corners(design.egg, field.corners)])
+    patch = region.of_corners(design.egg, field.corners)
+    @add(Area { name, color, regions: [patch], is_ground: true })
   }
 }
 
@@ -111,7 +117,7 @@ fn Layout.add_stamp(edit self, stamp: Stamp, motif: Motif, band_number: Int, aro
   for at, regions in stamp.layers {
     layer = motif.layers[at]
     name = "band {band_number}, {motif.name}, shape {at + 1} ({layer.name})"
-    @add(name, layer.color, regions.map(spots => shifted(spots, around)))
+    @add(Area { name, color: layer.color, regions: regions.map(spots => shifted(spots, around)) })
   }
 }
 

@@ -47,28 +47,39 @@ fn shapes_in(design: Design, plan: Plan, view: View) -> Html {
   egg = design.egg
   var groups = List<Html>()
   for at, area in plan.areas {
-    groups.push("<g id='{view}-{at}'>\n{paths(egg, view, area.regions)}</g>\n")
+    groups.push("<g id='{view}-{at}'>\n{area_paths(egg, view, area)}</g>\n")
   }
 
   pencil = paths(egg, view, layout.dividing_lines(design, 0.5 / magnification(egg)))
-  rim = path(egg, view.silhouette(egg))
+  rim = path(egg, [view.silhouette(egg)])
   "{groups}<g id='{view}-pencil'>\n{pencil}</g>\n<g id='{view}-rim'>{rim}</g>\n"
 }
 
 fn magnification(egg: Egg) -> F64 { F64(egg_length) / egg.length }
 
-fn paths(egg: Egg, view: View, regions: [Region]) -> List<Html> {
-  regions.flat_map(patch => view.project(egg, patch).map(outline => path(egg, outline)))
+// Within one path no seam shows between neighbors, but overlaps could cancel each other out.
+fn area_paths(egg: Egg, view: View, area: Area) -> List<Html> {
+  if not area.is_ground { return paths(egg, view, area.regions) }
+  [path(egg, area.regions.flat_map(patch => view.project(egg, patch)))]
 }
 
-fn path(egg: Egg, outline: [Flat]) -> Html {
+fn paths(egg: Egg, view: View, regions: [Region]) -> List<Html> {
+  regions.map(patch => path(egg, view.project(egg, patch)))
+}
+
+fn path(egg: Egg, outlines: [List<Flat>]) -> Html {
+  if outlines.is_empty() { return "" }
+  "<path d='{outlines.map(outline => subpath(egg, outline)).join(" ")}'/>\n"
+}
+
+fn subpath(egg: Egg, outline: [Flat]) -> Text {
   var points: List<Text> = outline.map(point => {
     shown = point.scale(magnification(egg))
     "{shown.x.to_fixed(1)},{shown.y.to_fixed(1)}"
   })
 
   points.dedup()
-  "<path d='M{points.join(" ")}Z'/>\n"
+  "M{points.join(" ")}Z"
 }
 
 fn row(design: Design, plan: Plan, stage: Size) -> Html {

@@ -75,3 +75,10 @@ test "a color's name can't break the SVG" {
   (wanted, plan) = planned("white", "black", "<bleach&>")
   expect draw(wanted, plan).contains("dye the egg &lt;bleach&amp;&gt;.")
 }
+
+test "a ground is one path, and each copy of a motif is its own" {
+  (wanted, plan) = planned("white", "green", "white")
+  svg = draw(wanted, plan)
+  expect between(svg, "id='right-0'", "</g>").count("<path") == 1
+  expect between(svg, "id='right-1'", "</g>").count("<path") == 2
+}
