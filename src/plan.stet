@@ -1,7 +1,7 @@
 // A laid-out egg, with an order of baths that gives every one of its areas its color.
 import ./dyes { ColorId, Table }
 import ./layout { Area }
-import ./order { is_order }
+import ./order { NoOrder, is_order, is_real }
 import ./wax { Coat }
 
 pub type Plan {
@@ -14,6 +14,11 @@ pub fn Plan.new(dyes: Table, take areas: List<Area>) -> Plan {
   require dyes.size > 0, every area in areas { area.color < dyes.size }
   claim if succeeds {
     identical(result.areas, old areas) and is_order(dyes, [], result.colors)
+  }
+
+  claim if fails NoOrder { conflicts } {
+    conflicts.size > 0
+      and every conflict in conflicts { is_real(dyes, colors_of(old areas), conflict) }
   }
 
   colors = order.find(dyes, colors_of(areas))
