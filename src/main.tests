@@ -100,3 +100,16 @@ test "the design is never overwritten, and a sheet that can't be saved exits wit
     expect run_command("in.egg nowhere/out.svg") is CommandResult { exit_code: 3, stdout: "", .. }
   })
 }
+
+const rose: [u8] = embed "../designs/rose.egg"
+const triangles: [u8] = embed "../designs/triangles.egg"
+
+test "the designs that come with the program are planned" with scenarios {
+  (text, colors) = each(
+    (rose.utf8_lossy(), "white > yellow > green > orange > red > black"),
+    (triangles.utf8_lossy(), "white > gold > blue > orange > red > plum"),
+  )
+  with_design(text, () => {
+    expect run_eggs().stdout.starts_with("Dye order: {colors}\n")
+  })
+}
