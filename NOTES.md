@@ -16,3 +16,19 @@
 6. A motif is never larger than I drew it or smaller than I allow, and I'm told of each one that's
    shrunk or dropped.
 7. The pictures show the same waxing as the written plan.
+
+## Other rules
+- The order has the fewest baths, and a tie goes to the dye that's listed first. With more than 14
+  dyes it may have more baths than it needs.
+- A color that the egg has twice is waxed the first time.
+- A color that only dropped motifs have needs no bath. An egg that's all shell color needs no wax.
+- A band with no `ground` keeps the shell's color.
+- The shell's color can't be a bath. To bleach, list the bleach as a dye.
+- A shape that wouldn't show, or a band whose fields are narrower than the lines, is refused, since
+  it could call for a bath that leaves no trace.
+- A motif is shrunk as a whole, lines included, by whole percents. It sits in the middle of its field
+  or row, or where there's most room if that's a triangle or touches a tip.
+- A motif keeps as far from the unseen borders of rows and spaces as from a line's center.
+- Lengths are from 0.1 to 400 mm, and counts from 1 to 360. An egg's width is from a third of its
+  length to all of it, and `widest` is from 30% to 70%.
+- The sheet replaces any file of its name, except the design itself.
