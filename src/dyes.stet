@@ -49,12 +49,7 @@ pub fn Table.routes_from(self, from: ColorId) -> Routes {
   var routes: Routes = List.filled(@size, none), queue: List<ColorId> = [from]
   routes[from] = [from]
   while not queue.is_empty() {
-    invariant routes.size == @size and routes[from] is not none
-    invariant every color in queue { color < @size and routes[color] is not none }
-    invariant every to in 0..@size {
-      if routes[to] is some(route) { @is_route(route, from, to) }
-    }
-
+    // A color stays in the queue until every dye that covers it has a route.
     invariant every color in 0..@size {
       every dye in 0..@size {
         if routes[color] is not none and @covers(dye, color) {

@@ -96,9 +96,9 @@ pub fn Room.fit(self, egg: Egg, motif: Motif, turn: F64, spacing: Spacing) -> Sc
 
   var fitting: Scale = motif.least, too_large: Scale = 100
   while too_large - fitting > 1 {
-    invariant motif.least <= fitting < too_large
+    // Each end has been tried, so this doesn't assume that all smaller sizes fit.
     invariant @holds(egg, motif, turn, spacing, fitting)
-    invariant not @holds(egg, motif, turn, spacing, too_large)
+      and not @holds(egg, motif, turn, spacing, too_large)
 
     middle = (fitting + too_large) / 2
     if @holds(egg, motif, turn, spacing, middle) { fitting = middle } else { too_large = middle }

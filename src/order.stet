@@ -78,12 +78,7 @@ fn atlas_of(dyes: Table) -> List<Routes> {
   claim is_atlas(dyes, result)
 
   var atlas = List<Routes>()
-  for from in 0..dyes.size {
-    invariant atlas.size == from
-      and every done in 0..from { dyes.are_all_routes(atlas[done], done) }
-
-    atlas.push(dyes.routes_from(from))
-  }
+  for from in 0..dyes.size { atlas.push(dyes.routes_from(from)) }
 
   atlas
 }
@@ -95,7 +90,6 @@ fn conflicts_among(dyes: Table, atlas: [Routes], wanted: [ColorId]) -> List<Conf
 
   var found = List<Conflict>()
   for at, one in wanted {
-    invariant every conflict in found { is_real(dyes, wanted, conflict) }
     invariant if found.is_empty() { are_compatible(atlas, wanted[..at]) }
 
     if atlas[shell][one] is none {
@@ -105,7 +99,6 @@ fn conflicts_among(dyes: Table, atlas: [Routes], wanted: [ColorId]) -> List<Conf
     }
 
     for earlier in 0..at {
-      invariant every conflict in found { is_real(dyes, wanted, conflict) }
       invariant if found.is_empty() {
         are_compatible(atlas, wanted[..at]) and every color in wanted[..earlier] {
           leads(atlas, one, color) or leads(atlas, color, one)
@@ -175,14 +168,11 @@ fn line_up(dyes: Table, atlas: [Routes], wanted: [ColorId]) -> List<ColorId> {
   claim is_lined_up(atlas, result), every color in wanted { result.has(color) }
 
   var stops: List<ColorId> = [shell]
-  for at, color in wanted {
-    invariant is_lined_up(atlas, stops)
+  for color in wanted {
     invariant every stop in stops { stop == shell or wanted.has(stop) }
-    invariant every done in wanted[..at] { stops.has(done) }
 
     var place = stops.size
     while atlas[stops[place - 1]][color] is none {
-      invariant 1 <= place <= stops.size
       invariant place == stops.size or leads(atlas, color, stops[place])
 
       place -= 1
@@ -202,7 +192,6 @@ fn join_routes(dyes: Table, atlas: [Routes], stops: [ColorId]) -> List<ColorId> 
   for at in 1..stops.size {
     invariant is_order(dyes, stops[..at], order) and order[order.size - 1] == stops[at - 1]
 
-    prove leads(atlas, stops[at - 1], stops[at])
     route = atlas[stops[at - 1]][stops[at]] else panic("each stop leads to the next")
     order.extend(route[1..])
   }

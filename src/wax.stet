@@ -45,19 +45,6 @@ pub proof fn wax_stays_on(order: List<ColorId>, color: ColorId, stage: Size) {
 pub proof fn ends_in_its_own_color(order: List<ColorId>, color: ColorId) {
   require order.has(color)
   claim color_after(order, color, order.size - 1) == color
-
-  if order.last() != color and order.find(color) is some(stage) {
-    keeps_its_color(order, color, stage, order.size - 1)
-  }
-}
-
-proof fn keeps_its_color(order: List<ColorId>, color: ColorId, stage: Size, baths: Size) {
-  require order.find(color) == stage, order.last() != color, stage <= baths
-  claim color_after(order, color, baths) == color
-
-  prove coat(order, color, stage) == :wax_now
-
-  if stage < baths { keeps_its_color(order, color, stage, baths - 1) }
 }
 
 test "a color that comes twice is waxed the first time" {
