@@ -47,10 +47,30 @@ pub fn Plan.to_wax(self, stage: Size) -> List<Size> {
   // Wax never seals in the wrong color.
   claim every at in result { at < @areas.size and @areas[at].color == @colors[stage] }
 
+  // No area is listed twice.
+  claim every late in 0..result.size {
+    every early in 0..late { result[early] < result[late] }
+  }
+
   var found = List<Size>()
   for at, area in @areas {
     if @coat(area, stage) is :wax_now { found.push(at) }
   }
 
   found
+}
+
+// This goes by the lists that the decorator is given, and not by the rule that they're made from.
+pub proof fn is_listed_once_in_its_own_color(plan: Plan, at: Size, stage: Size) {
+  require at < plan.areas.size, stage < plan.colors.size - 1
+  claim plan.to_wax(stage).count(listed => listed == at) == Int(
+    plan.colors.last() != plan.areas[at].color and plan.colors.find(plan.areas[at].color) == stage
+  )
+}
+
+pub proof fn is_listed_unless_it_takes_the_final_dye(plan: Plan, at: Size) {
+  require at < plan.areas.size, plan.colors.last() != plan.areas[at].color
+  claim plan.colors.find(plan.areas[at].color) is some(stage)
+    and stage < plan.bath_count()
+    and plan.to_wax(stage).has(at)
 }

@@ -7,11 +7,19 @@ import ./plan { Plan }
 pub fn instructions(plan: Plan, palette: Palette) -> Text {
   var text = "Dye order: {plan.colors.map(color => palette.name(color)).join(" > ")}\n\n"
   for stage in 0..plan.bath_count() {
-    text.add("{step(plan, palette, stage)}\n")
-    for at in plan.to_wax(stage) { text.add("   - {plan.areas[at].name}\n") }
+    text.add("{step(plan, palette, stage)}\n{wax_list(plan, stage)}")
   }
 
   text + "{step(plan, palette, plan.bath_count())}\n"
+}
+
+fn wax_list(plan: Plan, stage: Size) -> Text {
+  require stage < plan.bath_count()
+  claim result.bytes == plan.to_wax(stage).flat_map(at => "   - {plan.areas[at].name}\n".bytes)
+
+  var text = ""
+  for at in plan.to_wax(stage) { text.add("   - {plan.areas[at].name}\n") }
+  text
 }
 
 // The stage after the last bath is the finished egg.
