@@ -15,9 +15,19 @@ pub data Area { name: Text, color: ColorId, regions: List<Region>, is_ground: Bo
 // Copies of a motif that didn't fit as they were drawn. `scale` is none if they were dropped.
 pub data Crowding { band: Int, row: Int?, motif: Text, scale: Scale? }
 
-pub data Layout {
-  areas: List<Area> = [],  // Later areas lie over earlier ones.
-  crowded: Map<Crowding, Int> = Map(),
+pub type Layout {
+  pub readonly areas: List<Area> = [],  // Later areas lie over earlier ones.
+  pub readonly crowded: Map<Crowding, Int> = Map(),
+}
+  claim are_told_apart(@areas)
+
+// The decorator knows an area only by its name and its color.
+pub spec fn are_told_apart(areas: [Area]) -> Bool {
+  every late in 0..areas.size {
+    every early in 0..late {
+      areas[early].name != areas[late].name or areas[early].color != areas[late].color
+    }
+  }
 }
 
 pub fn lay_out(design: Design) -> Layout {

@@ -1,6 +1,6 @@
 // A laid-out egg, with an order of baths that gives every one of its areas its color.
 import ./dyes { ColorId, Table }
-import ./layout { Area }
+import ./layout { Area, are_told_apart }
 import ./order { NoOrder, is_order, is_real }
 import ./wax { Coat }
 
@@ -9,9 +9,11 @@ pub type Plan {
   pub readonly colors: List<ColorId>,  // the shell's, and then each bath's
 }
   claim @colors.size > 0 and every area in @areas { @colors.has(area.color) }
+  claim are_told_apart(@areas)
 
 pub fn Plan.new(dyes: Table, take areas: List<Area>) -> Plan {
   require dyes.size > 0, every area in areas { area.color < dyes.size }
+  proved require are_told_apart(areas)
   claim if succeeds {
     identical(result.areas, old areas) and is_order(dyes, [], result.colors)
   }
@@ -47,9 +49,9 @@ pub fn Plan.to_wax(self, stage: Size) -> List<Size> {
   // Wax never seals in the wrong color.
   claim every at in result { at < @areas.size and @areas[at].color == @colors[stage] }
 
-  // No area is listed twice.
+  // No name is listed twice.
   claim every late in 0..result.size {
-    every early in 0..late { result[early] < result[late] }
+    every early in 0..late { @areas[result[early]].name != @areas[result[late]].name }
   }
 
   var found = List<Size>()
