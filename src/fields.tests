@@ -1,3 +1,5 @@
+import ./model
+
 test "each spot of a band is in exactly one row of one field" {
   division = Division { top: 10.0, bottom: 30.0, cut: each(Cut.all), count: each(2, 3, 8) }
   row_count = each(1, 2, 3)
@@ -30,4 +32,32 @@ test "the first repeat faces the front" {
       .middle().around
       .abs()
     < 1e-9
+}
+
+test "fields and rows have the shapes and the order that README.md gives them" {
+  division = Division { top: 10.0, bottom: 30.0, cut: each(Cut.all), count: each(2, 3, 8) }
+  rows = division.fields().map(field => field.rows(3))
+  expect rows.size == model.field_count(division)
+  for down in 10..30 {
+    for around in 0..60 {
+      spot = Spot { down: F64(down) + 0.137, around: F64(around) * 0.107 + 0.01 }
+      place = model.place_in(division, 3, spot)
+      expect rows[place.field][place.row].contains(spot)
+    }
+  }
+}
+
+// The layout fits a motif into one field of a kind, and reuses that fitting in the others.
+test "fields of one kind differ only by a turn about the egg's axis" {
+  fields =
+    Division { top: 10.0, bottom: 30.0, cut: each(Cut.all), count: each(1, 2, 7, 360) }.fields()
+  for field in fields {
+    first = fields.first_where(other => other.kind == field.kind) else panic("it's of its own kind")
+    turn = field.middle().around - first.middle().around
+    expect field.corners.size == first.corners.size
+    for at, corner in first.corners {
+      expect field.corners[at].down == corner.down
+      expect field.corners[at].around.is_near(corner.around + turn, 1e-9)
+    }
+  }
 }
