@@ -1,3 +1,7 @@
+import ./fields { Cut }
+import ./model { Cell }
+import ./samples { Sample }
+
 const opening = """
   egg 58 by 44
   shell white #fff
@@ -65,4 +69,55 @@ test "dots keep clear of the lines and each other, and each one that's changed i
   // Points 8 and 24 are a dot's top and bottom, so this measures over the shell.
   expect layout.areas[1].regions.count(dot => not (dot[24].down - dot[8].down).is_near(6.0, 0.02))
     == shrunk
+}
+
+fn room_of(cell: Cell) -> (Size, Int, Int) { (cell.band, cell.place.field, cell.place.row) }
+
+fn expect_motifs_apart(sample: Sample) {
+  wanted = sample.design
+
+  // Between two points that the fit tried, up to half of the gap can be lost.
+  clear = (wanted.spacing.line_width + wanted.spacing.gap) / 2.0
+  var taken = Set<(Size, Int, Int)>()
+  for placed in sample.copies() {
+    room = room_of(model.cell_at(wanted, placed.center))
+    expect room.0 == placed.band and not taken.has(room)
+    taken.add(room)
+    for spots in placed.regions {
+      // An outline may begin on any lap, but it would have to cross a border to reach another.
+      home = model.cell_at(wanted, spots[0])
+      expect room_of(home) == room
+      for spot in spots {
+        expect model.cells_around(wanted, spot, clear).all(cell => cell == home)
+      }
+    }
+  }
+}
+
+test "each copy has a row of a field to itself, and keeps clear of its borders" (
+  seed: u32,
+  cut: Cut,
+) {
+  expect_motifs_apart(Sample.random(seed, cut))
+}
+
+test "two lopsided motifs at three turns keep apart in every cut" {
+  sample = Sample.mixed(each(Cut.all))
+  expect sample.copies().size >= 10
+  expect_motifs_apart(sample)
+}
+
+test "a motif that goes more than halfway around a pointed tip stays in its field" {
+  bands = "band to 65%\nband to 100% in 1 slants\nmotifs flag\nrows 3\nturns 120"
+  expect_motifs_apart(Sample.of(samples.opening((60, 20, 30), "white width 0.48 gap 0.1") + bands))
+}
+
+test "motifs keep off the finest lines on the largest eggs" {
+  egg = each((400, 400, 50), (400, 134, 70))
+  bands = "band to 8% in 3 {each("panels", "slants", "zigzags")}\nmotifs flag hook\nturns 0 130 250\nband to 100%"
+  sample = Sample.of(
+    samples.opening(egg, "white width 0.1 gap 0.1").replace("least 20%", "least 1%") + bands
+  )
+  expect sample.copies().size >= 2
+  expect_motifs_apart(sample)
 }

@@ -1,7 +1,9 @@
 // Says which band, field and row a spot is in. It's written from README.md's table of cuts, and
 // mustn't call the code in fields.stet, which it's there to check.
 import math { tau }
-import ./egg { Spot }
+import vectors { vec3 }
+import ./design { Design }
+import ./egg { Egg, Point, Spot }
 import ./fields { Cut, Division }
 
 pub table fields_per_repeat(cut: Cut) -> Int {
@@ -46,3 +48,53 @@ pub fn place_in(division: Division, rows: Int, spot: Spot) -> Place {
 }
 
 fn floor_of(number: F64) -> Int { number.floor().to_int() else panic("spots are finite") }
+
+pub data Cell { band: Size, place: Place }
+
+// Two nearby spots are in different cells just if a line, or an unseen border, runs between them.
+pub fn cell_at(design: Design, spot: Spot) -> Cell {
+  index = design.bands[1..].count(band => band.division.top <= spot.down)
+  band = design.bands[index]
+  if is_cap(design, index) {
+    return Cell { band: index, place: Place { field: 0, row: 0, lap: 0 } }
+  }
+
+  Cell { band: index, place: place_in(band.division, band.rows, spot) }
+}
+
+// Whether the band's motif sits on a tip.
+pub fn is_cap(design: Design, index: Size) -> Bool {
+  band = design.bands[index]
+  band.division.cut is :spaces
+    and band.division.count == 1
+    and band.rows == 1
+    and (index == 0) != (index == design.bands.size - 1)
+}
+
+// The directions along the shell that lead right, and toward the top tip.
+pub fn axes_at(egg: Egg, spot: Spot) -> (Point, Point) {
+  above = egg.point_at(Spot { ..spot, down: spot.down - 0.001 })
+  below = egg.point_at(Spot { ..spot, down: spot.down + 0.001 })
+  (vec3(spot.around.cos(), -spot.around.sin(), 0.0), (above - below).normalize_or_zero())
+}
+
+// The cells at 16 points on a small circle.
+pub fn cells_around(design: Design, center: Spot, radius: F64) -> List<Cell> {
+  (origin, (right, up)) = (design.egg.point_at(center), axes_at(design.egg, center))
+  List.filled_by(16, step => {
+    angle = tau * F64(step) / 16.0
+    spot = spot_toward(design.egg, origin, right.scale(angle.sin()) + up.scale(angle.cos()), radius)
+    laps = ((center.around - spot.around) / tau).round()
+    cell_at(design, Spot { ..spot, around: spot.around + tau * laps })
+  })
+}
+
+// A straight step leaves the shell, so it's adjusted until the spot below it is `distance` away.
+fn spot_toward(egg: Egg, origin: Point, heading: Point, distance: F64) -> Spot {
+  var step = heading.scale(distance)
+  for _ in 0..3 {
+    step = step.scale(distance / (egg.point_at(egg.spot_at(origin + step)) - origin).length())
+  }
+
+  egg.spot_at(origin + step)
+}

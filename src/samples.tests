@@ -1,0 +1,124 @@
+// Makes up designs, and finds the copies of their motifs by looking at what was laid out.
+import random { Rng }
+import ./design { Design }
+import ./egg { Spot }
+import ./fields { Cut }
+import ./layout { Layout }
+import ./region { Region }
+
+// Both motifs are lopsided. Each begins with a triangle whose first side, its mast, goes straight
+// up from 0,0, and whose third corner is to the right. Lengths are in units of `unit_of` the egg.
+pub table Figure | mast: F64 | shapes: Int {
+  flag           | 9.0       | 2
+  hook           | 6.0       | 3
+}
+
+pub fn unit_of(egg_length: F64) -> F64 { egg_length / 50.0 }
+
+// A ball, a hen's, a goose's and a quail's, and then the most pointed that are allowed.
+const eggs = [(40, 40, 50), (58, 44, 56), (86, 58, 54), (30, 24, 60), (60, 20, 70), (60, 20, 30)]
+
+// Red needs an orange rinse after green, so some stages add no wax.
+pub fn opening(egg: (Int, Int, Int), lines: Str) -> Text {
+  (length, width, widest) = egg
+  u = unit_of(F64(length))
+  """
+    egg {length} by {width} widest {widest}%
+    shell white #fbf6ea
+    dye gold #f2b61d covers white
+    dye green #3f9b4b covers white gold
+    dye orange #f0801c covers green
+    dye red #c4211d covers white gold orange
+    dye black #1c1618 covers white gold green red
+    lines {lines}
+    motif flag least 20%
+      polygon gold 0,0 0,{9.0 * u} {7.0 * u},{6.0 * u}
+      dot green {2.5 * u},{7.0 * u} width {4.0 * u}
+    motif hook least 35%
+      polygon green 0,0 0,{6.0 * u} {4.0 * u},{3.0 * u}
+      line white {-7.0 * u},{-2.0 * u} {0.5 * u},{0.5 * u} width {2.5 * u}
+      petal gold 0,{-2.0 * u} {2.0 * u},{-6.0 * u} width {2.0 * u}
+
+    """
+}
+
+fn band(edit rng: Rng, end: Int, cut: Cut) -> Text {
+  division = if rng.below(6) == 0 { "" } else { "in {pick(edit rng, [1, 2, 3, 4, 7])} {cut.name}" }
+  turns = List.filled_by(rng.below(3) + 1, _ => "{rng.below(721) - 360}")
+  """
+    band to {end}% {division}
+      ground {pick(edit rng, ["red", "black white", "red black gold"])}
+      motifs {pick(edit rng, ["flag", "hook", "flag hook", "hook - flag", "flag flag hook - hook"])}
+      turns {turns.join(" ")}
+      rows {pick(edit rng, [1, 1, 2, 3])}
+
+    """
+}
+
+fn pick<T: Copy>(edit rng: Rng, choices: [T]) -> T { choices[rng.below(choices.size)] }
+
+pub data Sample { design: Design, layout: Layout }
+
+pub fn Sample.of(text: Str) -> Sample {
+  wanted = design.read(text)
+  laid_out = layout.lay_out(wanted)
+  Sample { design: wanted, layout: laid_out }
+}
+
+// Each tip has a cap, and like fields of the belt have different motifs and turns.
+pub fn Sample.mixed(cut: Cut) -> Sample {
+  bands = """
+    band to 12%
+      motifs hook
+      turns 40
+    band to 88% in {if cut is :crosses | :stars { 5 } else { 7 }} {cut.name}
+      ground red black gold
+      motifs flag hook flag hook -
+      turns 0 100 225
+      rows 2
+    band to 100%
+      ground red
+      motifs flag
+    """
+  Sample.of(opening((58, 44, 56), "white width 1") + bands)
+}
+
+// Draws again if the lines would smother a field.
+pub fn Sample.random(seed: Int, cut: Cut) -> Sample {
+  var rng = random.stream(seed, Int(cut))
+  for _ in 0..20 {
+    color = pick(edit rng, ["white", "gold", "black"])
+    (width, gap) = (pick(edit rng, [0.5, 1.0, 2.5, 5.0]), pick(edit rng, [0.1, 0.4, 1.0]))
+    var text = opening(pick(edit rng, eggs), "{color} width {width} gap {gap}")
+    ends: List<List<Int>> = [[100], [45, 100], [70, 100], [25, 65, 100]]
+    for end in pick(edit rng, ends) { text.add(band(edit rng, end, cut)) }
+    return Sample.of(text) catch e {
+      if e.message == "this band's fields are narrower than its lines" { continue }
+      fail e
+    }
+  }
+
+  panic("nearly every design is refused")
+}
+
+// `regions` has one for each shape, and `center` is where the motif's 0,0 was put.
+pub data Placed { band: Size, figure: Figure, center: Spot, regions: List<Region> }
+
+pub fn Sample.copies(self) -> List<Placed> {
+  var copies = List<Placed>()
+  for index in 0..@design.bands.size {
+    for figure in Figure.all {
+      areas =
+        @layout.areas.filter(area => area.name.starts_with("band {index + 1}, {figure.name},"))
+      if areas.is_empty() { continue }
+      count = areas[0].regions.size
+      expect areas.size == figure.shapes and areas.all(area => area.regions.size == count)
+      for at in 0..count {
+        regions = areas.map(area => area.regions[at])
+        copies.push(Placed { band: index, figure, center: regions[0][0], regions })
+      }
+    }
+  }
+
+  copies
+}
