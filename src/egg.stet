@@ -71,7 +71,7 @@ pub fn Egg.wrap(self, center: Spot, drawing: [Flat]) -> List<Point> {
 fn Egg.walk(self, from: Point, offset: Point) -> Point {
   var point = from, heading = offset.normalize_or_zero(), left = offset.length()
   while left > 0.0 {
-    stride = min(left, @width / 40.0)
+    stride = min(left, @longest_stride(point))
     point = @settle(@settle(point + heading.scale(stride)))
     normal = @normal_at(point)
     heading = (heading - normal.scale(heading.dot(normal))).normalize_or_zero()
@@ -79,6 +79,12 @@ fn Egg.walk(self, from: Point, offset: Point) -> Point {
   }
 
   point
+}
+
+// A stride loses more of its length where the shell curves more tightly, as at a pointed tip.
+fn Egg.longest_stride(self, point: Point) -> F64 {
+  curve_radius = @gradient(point).length() / (2.0 * @taper(point.z))
+  min(curve_radius, @width / 2.0) / 20.0
 }
 
 fn Egg.normal_at(self, point: Point) -> Point { @gradient(point).normalize_or_zero() }

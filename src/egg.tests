@@ -45,3 +45,14 @@ test "a wrapped point is on the shell, and no farther away than it was drawn" (
   expect (egg.point_at(egg.spot_at(point)) - point).length() < 1e-3
   expect (point - egg.point_at(center)).length() <= drawn.length() + 1e-3
 }
+
+// The crowding report gives whole percents, so the wrapping mustn't lose half of one.
+test "a length that's wrapped from a tip agrees with the tape measure, however sharp the tip" {
+  egg = Egg(60.0, each(20.0, 30.0, 45.0, 60.0), each(0.3, 0.5, 0.7))
+  for tip in [0.0, egg.tip_to_tip()] {
+    for length in [0.5, 1.0, 2.0, 7.2, 30.0, 60.0] {
+      end = egg.wrap(Spot { down: tip, around: 0.0 }, [vec2(0.0, length)])[0]
+      expect 0.996 < (egg.spot_at(end).down - tip).abs() / length < 1.0001
+    }
+  }
+}
