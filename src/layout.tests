@@ -121,3 +121,22 @@ test "motifs keep off the finest lines on the largest eggs" {
   expect sample.copies().size >= 2
   expect_motifs_apart(sample)
 }
+
+fn expect_motifs_dealt(sample: Sample) {
+  for placed in sample.copies() {
+    (band, pose) = (sample.design.bands[placed.band], sample.pose_of(placed))
+    field = model.cell_at(sample.design, placed.center).place.field
+    expect band.motifs[field % band.motifs.size]?.name == placed.figure.name
+
+    circles_off = (pose.turn - band.turns[field % band.turns.size]) / 360.0
+    expect circles_off.is_near(circles_off.round(), 0.5 / 360.0) and not pose.is_mirrored
+  }
+}
+
+test "each copy is the motif that its field was dealt, at its turn" (seed: u32, cut: Cut) {
+  expect_motifs_dealt(Sample.random(seed, cut))
+}
+
+test "like fields share a fitting only if they have the same motif and turn" {
+  expect_motifs_dealt(Sample.mixed(each(Cut.all)))
+}

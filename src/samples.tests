@@ -4,6 +4,7 @@ import ./design { Design }
 import ./egg { Spot }
 import ./fields { Cut }
 import ./layout { Layout }
+import ./model
 import ./region { Region }
 
 // Both motifs are lopsided. Each begins with a triangle whose first side, its mast, goes straight
@@ -121,4 +122,33 @@ pub fn Sample.copies(self) -> List<Placed> {
   }
 
   copies
+}
+
+// `turn` is in degrees clockwise, seen from outside the egg.
+pub data Pose { center: Spot, percent: F64, turn: F64, is_mirrored: Bool }
+
+// Measures the copy's mast over the shell, as far as the corner where the outline leaves it.
+pub fn Sample.pose_of(self, placed: Placed) -> Pose {
+  egg = @design.egg
+  points = placed.regions[0].map(spot => egg.point_at(spot))
+  steps = List.filled_by(points.size - 1, at => points[at + 1] - points[at])
+  var corner = 1
+  while steps[corner - 1].dot(steps[corner]) > 0.0 { corner += 1 }
+  length = steps[..corner].sum(step => step.length())
+
+  // A tip has no `around` of its own, and a motif there is laid as it would be at the front.
+  center = if model.is_cap(@design, placed.band) {
+    Spot { ..placed.center, around: 0.0 }
+  } else {
+    placed.center
+  }
+
+  (right, up) = model.axes_at(egg, center)
+  (corner_right, corner_up) = model.axes_at(egg, placed.regions[0][corner])
+  Pose {
+    center,
+    percent: 100.0 * length / (placed.figure.mast * unit_of(egg.length)),
+    turn: steps[0].dot(right).atan2(steps[0].dot(up)).to_degrees(),
+    is_mirrored: steps[corner - 1].cross(steps[corner]).dot(corner_up.cross(corner_right)) < 0.0,
+  }
 }
