@@ -109,24 +109,28 @@ fn Layout.add_motifs(edit self, design: Design, band: Band, number: Int) {
     })
 
     for row, stamp in stamps {
-      @add_stamp(stamp, motif, number, field.middle().around)
-      if stamp.scale != 100 {
-        row_number: Int? = if band.rows > 1 { row + 1 } else { none }
-        @crowded.increment(Crowding {
-          band: number,
-          row: row_number,
-          motif: motif.name,
-          scale: stamp.scale,
-        })
-      }
+      row_number: Int? = if band.rows > 1 { row + 1 } else { none }
+      @add_stamp(stamp, motif, number, row_number, field.middle().around)
     }
   }
 }
 
-fn Layout.add_stamp(edit self, stamp: Stamp, motif: Motif, band_number: Int, around: F64) {
+fn Layout.add_stamp(edit self, stamp: Stamp, motif: Motif, band: Int, row: Int?, around: F64) {
+  // A copy that isn't full size is counted once, under its own row and size. No other count
+  // changes.
+  claim every key: Crowding {
+    (@crowded.get(key) else 0) - ((old @crowded).get(key) else 0) == Int(
+      stamp.scale != 100 and key == Crowding { band, row, motif: motif.name, scale: stamp.scale }
+    )
+  }
+
+  if stamp.scale != 100 {
+    @crowded.get_or_insert(Crowding { band, row, motif: motif.name, scale: stamp.scale }, 0) += 1
+  }
+
   for at, regions in stamp.layers {
     layer = motif.layers[at]
-    name = "band {band_number}, {motif.name}, shape {at + 1} ({layer.name})"
+    name = "band {band}, {motif.name}, shape {at + 1} ({layer.name})"
     @add(Area { name, color: layer.color, regions: regions.map(spots => shifted(spots, around)) })
   }
 }
@@ -148,6 +152,17 @@ fn rooms_of(egg: Egg, band: Band, field: Field) -> List<Room> {
 }
 
 fn stamp_of(design: Design, room: Room, motif: Motif, turn: F64) -> Stamp {
+  // The size that's reported is the one that was fitted, and every shape is placed at that size.
+  claim result.scale == room.fit(design.egg, motif, turn, design.spacing)
+  claim match result.scale {
+    none => result.layers.is_empty()
+    some(percent) => result.layers.size == motif.layers.size and every at, layer in motif.layers {
+      result.layers[at].size == layer.outlines.size and every nth, outline in layer.outlines {
+        identical(result.layers[at][nth], room.place(design.egg, outline, turn, percent))
+      }
+    }
+  }
+
   scale = room.fit(design.egg, motif, turn, design.spacing)
     else return Stamp { scale: none, layers: [] }
   layers = motif.layers.map(
