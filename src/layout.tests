@@ -1,6 +1,8 @@
+import vectors { vec2 }
 import ./fields { Cut }
 import ./model { Cell }
 import ./samples { Sample }
+import ./view { View }
 
 const opening = """
   egg 58 by 44
@@ -20,7 +22,7 @@ test "fields take grounds and motifs in rotation" {
     "band 1, red ground: 1 x2",
     "band 1, white ground: 0 x4",
     "band 1, spot, shape 1 (dot): 2 x3",
-    "dividing lines: 0 x6",
+    "dividing lines: 0 x8",  // with a dot at each tip
   ]
   expect layout.crowded.is_empty()
 }
@@ -139,4 +141,16 @@ test "each copy is the motif that its field was dealt, at its turn" (seed: u32, 
 
 test "like fields share a fitting only if they have the same motif and turn" {
   expect_motifs_dealt(Sample.mixed(each(Cut.all)))
+}
+
+test "wide lines leave no bare holes where they meet at a tip" {
+  wide = design.read("{opening.replace("0.6", "5")}\nband to 100% in 3 panels")
+  end = each(View.top, View.bottom)
+  shapes = dividing_lines(wide, 5.0).flat_map(line => end.project(wide.egg, line))
+  for radius in [0.3, 1.0, 2.4] {
+    for degrees in 0..360 by 10 {
+      point = motif.turned(vec2(0.0, radius), F64(degrees))
+      expect shapes.any(corners => model.winding(corners, point) != 0)
+    }
+  }
 }

@@ -3,7 +3,7 @@
 import math { tau }
 import vectors { vec3 }
 import ./design { Design }
-import ./egg { Egg, Point, Spot }
+import ./egg { Egg, Flat, Point, Spot }
 import ./fields { Cut, Division }
 
 pub table fields_per_repeat(cut: Cut) -> Int {
@@ -97,4 +97,19 @@ fn spot_toward(egg: Egg, origin: Point, heading: Point, distance: F64) -> Spot {
   }
 
   egg.spot_at(origin + step)
+}
+
+// How many times a closed path goes around a point. SVG fills the points where that isn't zero.
+pub fn winding(corners: [Flat], point: Flat) -> Int {
+  var turns = 0, from = corners[corners.size - 1]
+  for to in corners {
+    if (from.y <= point.y) != (to.y <= point.y)
+        and point.x < from.x + (to.x - from.x) * (point.y - from.y) / (to.y - from.y) {
+      turns += if from.y < to.y { 1 } else { -1 }
+    }
+
+    from = to
+  }
+
+  turns
 }
