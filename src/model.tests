@@ -113,3 +113,16 @@ pub fn winding(corners: [Flat], point: Flat) -> Int {
 
   turns
 }
+
+// Whether a dividing line's center comes within `radius` of the spot.
+pub fn is_near_line(design: Design, spot: Spot, radius: F64) -> Bool {
+  here = cell_at(design, spot)
+  has_lines = design.bands[here.band].division.cut is not :spaces
+
+  // Lines run right to the tip, and laps can't be counted on a circle that goes around it.
+  if has_lines and min(spot.down, design.egg.tip_to_tip() - spot.down) <= radius { return true }
+  cells_around(design, spot, radius).any(
+    there => there.band != here.band
+      or (has_lines and (there.place.field, there.place.lap) != (here.place.field, here.place.lap))
+  )
+}

@@ -69,10 +69,10 @@ pub fn Sample.of(text: Str) -> Sample {
 // Each tip has a cap, and like fields of the belt have different motifs and turns.
 pub fn Sample.mixed(cut: Cut) -> Sample {
   bands = """
-    band to 12%
+    band to 16%
       motifs hook
       turns 40
-    band to 88% in {if cut is :crosses | :stars { 5 } else { 7 }} {cut.name}
+    band to 82% in {if cut is :crosses | :stars { 5 } else { 7 }} {cut.name}
       ground red black gold
       motifs flag hook flag hook -
       turns 0 100 225

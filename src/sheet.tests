@@ -1,3 +1,11 @@
+import math { tau }
+import vectors { vec2 }
+import ./egg { Spot }
+import ./fields { Cut }
+import ./model
+import ./samples { Figure, Sample }
+import ./svg_reader { Drawing, between, cameras }
+
 const sample = """
   egg 58 by 44
   shell white #ffffff
@@ -18,10 +26,6 @@ fn planned(lines: Str, seed: Str, ground: Str) -> (Design, Plan) {
     design.read(sample.replace("LINES", lines).replace("SEED", seed).replace("GROUND", ground))
   plan = Plan(wanted.palette.dyes, layout.lay_out(wanted).areas)
   (wanted, plan)
-}
-
-fn between(text: Str, before: Str, after: Str) -> Text {
-  (text.cut_text(before).1 else panic("the sheet lacks a part")).cut_text(after).0
 }
 
 test "a decorator who goes only by the sheet gets the colors that she chose" {
@@ -81,4 +85,178 @@ test "a ground is one path, and each copy of a motif is its own" {
   svg = draw(wanted, plan)
   expect between(svg, "id='right-0'", "</g>").count("<path") == 1
   expect between(svg, "id='right-1'", "</g>").count("<path") == 2
+}
+
+// A spot, with the area and the color that the design puts there.
+data Probe { spot: Spot, area: Text, color: Text }
+
+// Points of a motif, and its top shape at each. The second is where two shapes overlap.
+table marks(figure: Figure) -> List<(F64, F64, Str, Str)> {
+  :flag => [(1.2, 3.3, "shape 1 (polygon)", "gold"), (2.5, 6.5, "shape 2 (dot)", "green")]
+  :hook => [(1.4, 3.2, "shape 1 (polygon)", "green"), (0.3, 0.6, "shape 2 (line)", "white"), (-6.0, -1.7, "shape 2 (line)", "white"), (1.0, -4.0, "shape 3 (petal)", "gold")]
+}
+
+fn motif_probes(shown: Sample) -> List<Probe> {
+  egg = shown.design.egg
+  shown.copies().flat_map(placed => {
+    pose = shown.pose_of(placed)
+    size = samples.unit_of(egg.length) * pose.percent / 100.0
+    (sine, cosine) = (pose.turn.to_radians().sin(), pose.turn.to_radians().cos())
+    marks(placed.figure).map(((x, y, shape, color)) => {
+      flat = vec2(x * cosine + y * sine, y * cosine - x * sine).scale(size)
+      area = "band {placed.band + 1}, {placed.figure.name}, {shape}"
+      Probe { spot: egg.spot_at(egg.wrap(pose.center, [flat])[0]), area, color }
+    })
+  })
+}
+
+// Returns none if the spot is too near the edge of an area to tell.
+fn probe_at(wanted: Design, spot: Spot) -> Probe? {
+  (half, doubt) = (wanted.spacing.line_width / 2.0, wanted.egg.length / 500.0)
+  if model.is_near_line(wanted, spot, half - doubt) {
+    return Probe { spot, area: "dividing lines", color: wanted.palette.name(wanted.line_color) }
+  }
+
+  cell = model.cell_at(wanted, spot)
+  if model.is_near_line(wanted, spot, half * 1.02 + doubt)
+      or model.cells_around(wanted, spot, doubt).any(other => other != cell) {
+    return none
+  }
+
+  grounds = wanted.bands[cell.band].grounds
+  color = wanted.palette.name(grounds[cell.place.field % grounds.size])
+  Probe { spot, area: "band {cell.band + 1}, {color} ground", color }
+}
+
+// Spreads spots over the egg by the golden angle, and keeps those that no motif reaches.
+fn ground_and_line_probes(shown: Sample, count: Size) -> List<Probe> {
+  egg = shown.design.egg
+  discs = shown.copies().map(placed => {
+    center = egg.point_at(placed.center)
+    var reach = 0.0
+    for spot in placed.regions.join([]) {
+      reach = max(reach, (egg.point_at(spot) - center).length())
+    }
+
+    (center, reach + egg.length / 100.0)
+  })
+
+  spots = List.filled_by(count, at => Spot {
+    down: egg.tip_to_tip() * (F64(at) + 0.5) / F64(count),
+    around: tau * 0.381966 * F64(at + 1),
+  })
+
+  spots
+    .filter(spot => discs.all(((center, reach)) => (egg.point_at(spot) - center).length() > reach))
+    .filter_map(spot => probe_at(shown.design, spot))
+}
+
+data Step { heading: Text, areas: List<Text> }
+
+fn steps_in(instructions: Str) -> List<Step> {
+  var steps = List<Step>()
+  for line in instructions.lines()[2..] {
+    match line.strip_prefix("   - ") {
+      some(area) => steps[steps.size - 1].areas.push(area)
+      none => steps.push(Step { heading: line, areas: [] })
+    }
+  }
+
+  steps
+}
+
+// Follows the printed steps at each probe, and looks there in every picture that shows it.
+fn expect_pictures_match_steps(shown: Sample, probes: [Probe]) {
+  wanted = shown.design
+  plan = Plan(wanted.palette.dyes, shown.layout.areas)
+  steps = steps_in(report.instructions(plan, wanted.palette))
+  drawing = Drawing.read(draw(wanted, plan))
+  expect drawing.rows.map(each => each.heading) == steps.map(step => step.heading)
+
+  paints = Map.of(wanted.palette.swatches, swatch => (swatch.name, "{swatch.color}"))
+  for probe in probes {
+    var color = "white", is_waxed = false, expected = List<Text>()
+    for stage, step in steps {
+      keys = drawing.rows[stage].legend
+      if step.areas.has(probe.area) {
+        expect not is_waxed and step.heading.contains("Wax what stays {color},")
+        expect not paints.values().has(keys["wax now"][0])
+        expected.push(keys["wax now"][0])
+        is_waxed = true
+      } else {
+        expect stage == steps.size - 1
+          or keys[if is_waxed { "already under wax" } else { "leave bare" }].has(paints[color])
+        expected.push(paints[color])
+      }
+
+      if not is_waxed and stage < steps.size - 1 {
+        color = between(step.heading, "dye the egg ", ".")
+      }
+    }
+
+    expect color == probe.color
+    for column, camera in cameras {
+      point = camera.sees(wanted.egg, probe.spot) else continue
+      here = drawing.groups_at(point)
+      for stage, each in drawing.rows {
+        seen = each.pictures[column]
+        top = seen.layers.last_where(
+          layer => here.has(layer.group) and not is_pencil(layer.group, probe)
+        )
+        expect seen.caption == camera.caption and top?.paint == expected[stage]
+      }
+    }
+  }
+}
+
+// Pencil may run along the dividing lines, and nowhere else.
+fn is_pencil(group: Str, probe: Probe) -> Bool {
+  group.ends_with("-pencil") and probe.area == "dividing lines"
+}
+
+test "every picture shows wax just where the printed steps put it" (seed: u32, cut: Cut) {
+  shown = Sample.random(seed, cut)
+  expect_pictures_match_steps(shown, motif_probes(shown) + ground_and_line_probes(shown, 150))
+}
+
+test "each area of a busy egg is drawn in its own place, over those that it should cover" {
+  shown = Sample.mixed(each(Cut.all))
+  probes = motif_probes(shown) + ground_and_line_probes(shown, 600)
+  expect Set.of(probes.map(probe => probe.area))
+    == Set.of(shown.layout.areas.map(area => area.name))
+  expect_pictures_match_steps(shown, probes)
+}
+
+test "no line, as it's drawn, lies over the edge of a motif" (seed: u32, cut: Cut) {
+  shown = Sample.random(seed, cut)
+  plan = Plan(shown.design.palette.dyes, shown.layout.areas)
+  lines = plan.areas.find_where(area => area.name == "dividing lines") else return
+  drawing = Drawing.read(draw(shown.design, plan))
+  for camera in cameras {
+    shapes = drawing.groups["{camera.caption}-{lines}"]
+    for spot in shown.copies().flat_map(placed => placed.regions.join([])) {
+      point = camera.sees(shown.design.egg, spot) else continue
+      expect not shapes.any(shape => shape.covers(point))
+    }
+  }
+}
+
+test "the pictures are in reading order, and none covers another or runs off the sheet" {
+  ball = Sample.of(
+    samples.opening((40, 40, 50), "gold width 1") + "band to 100% in 2 panels\nground red"
+  )
+  drawing = Drawing.read(draw(ball.design, Plan(ball.design.palette.dyes, ball.layout.areas)))
+  radius = F64(egg_length) / 2.0
+  var bottom = 0.0
+  for each in drawing.rows {
+    var right = 0.0
+    for seen in each.pictures {
+      expect seen.center.x - radius > right and seen.center.y == each.pictures[0].center.y
+      right = seen.center.x + radius
+    }
+
+    expect each.pictures[0].center.y - radius > bottom
+    bottom = each.pictures[0].center.y + radius
+    expect right < drawing.size.x and bottom < drawing.size.y
+  }
 }
