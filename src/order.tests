@@ -50,18 +50,19 @@ fn try_everything(pairs: [(ColorId, ColorId)], wanted: [ColorId]) -> List<ColorI
   none
 }
 
+const possible: List<(ColorId, ColorId)> = [
+  (1, 0),
+  (1, 2),
+  (1, 3),
+  (2, 0),
+  (2, 1),
+  (2, 3),
+  (3, 0),
+  (3, 1),
+  (3, 2),
+]
+
 test "agrees with trying everything, for every table of three dyes" {
-  possible: List<(ColorId, ColorId)> = [
-    (1, 0),
-    (1, 2),
-    (1, 3),
-    (2, 0),
-    (2, 1),
-    (2, 3),
-    (3, 0),
-    (3, 1),
-    (3, 2),
-  ]
   for pairs in subsets(possible) {
     dyes = Table { size: 4, pairs: Set.of(pairs) }
     for wanted in subsets([shell, yellow, green, orange]) {
@@ -88,4 +89,18 @@ test "a table that's too large to search still gets an order" {
   }
 
   expect find(Table { size: 21, pairs }, wanted) == [shell] + wanted
+}
+
+// The claims don't rule out a panic, and `find` only comes this way on a large palette.
+test "the fallback finds an order whenever there is one, for every table of three dyes" {
+  for pairs in subsets(possible) {
+    dyes = Table { size: 4, pairs: Set.of(pairs) }
+    atlas = atlas_of(dyes)
+    for wanted in subsets([shell, yellow, green, orange]) {
+      if try_everything(pairs, wanted) is none { continue }
+      order = join_routes(dyes, atlas, line_up(dyes, atlas, wanted))
+      expect order[0] == shell and wanted.all(color => order.has(color))
+      for at in 1..order.size { expect pairs.has((order[at], order[at - 1])) }
+    }
+  }
 }

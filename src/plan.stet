@@ -18,6 +18,13 @@ pub fn Plan.new(dyes: Table, take areas: List<Area>) -> Plan {
     identical(result.areas, old areas) and is_order(dyes, [], result.colors)
   }
 
+  // This reads the table itself, and so would catch a slip in `covers`.
+  claim if succeeds {
+    every bath in 1..result.colors.size {
+      dyes.pairs.has((result.colors[bath], result.colors[bath - 1]))
+    }
+  }
+
   claim if fails NoOrder { conflicts } {
     conflicts.size > 0
       and every conflict in conflicts { is_real(dyes, colors_of(old areas), conflict) }
