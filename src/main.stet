@@ -11,6 +11,10 @@ import ./report
 import ./sheet
 import ./words { Mistake }
 
+// No file is changed unless there's a plan to draw.
+claim before io.save(_, _, _) { Plan.new returned _ }
+claim never uses files except [files.read, io.save]
+
 // Plans the waxing and dyeing of an egg.
 data Options {
   design: cli.File,  // the egg, its dyes, its motifs and its bands

@@ -44,6 +44,16 @@ test "prints the stages, and the motifs that were crowded" with scenarios {
   with_design(sample, () => { expect run_eggs() == CommandResult { stdout: expected } })
 }
 
+test "saves the sheet of the plan that it prints, in place of an old one" with scenarios {
+  wanted = design.read(sample)
+  plan = Plan(wanted.palette.dyes, layout.lay_out(wanted).areas)
+  with_design(sample, () => {
+    scenarios.write_file("out.svg", "old")
+    expect run_eggs().stdout.starts_with(report.instructions(plan, wanted.palette))
+    expect read_file("out.svg") == sheet.draw(wanted, plan)
+  })
+}
+
 test "names two colors that can't share an egg" with scenarios {
   stderr = "eggs: no dye order works: neither green nor red can come after the other\n"
   with_design(sample.replace("white orange", "white"), () => {
