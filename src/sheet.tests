@@ -227,6 +227,14 @@ test "each area of a busy egg is drawn in its own place, over those that it shou
   expect_pictures_match_steps(shown, probes)
 }
 
+test "wide lines are drawn at their width, right to the tips" {
+  text = samples.opening(each((58, 44, 56), (60, 20, 70)), "black width 2.5")
+  shown = Sample.of(
+    text + "band to 100% in {each(1, 3)} {each("panels", "slants", "zigzags")}\nground red"
+  )
+  expect_pictures_match_steps(shown, ground_and_line_probes(shown, 1500))
+}
+
 test "no line, as it's drawn, lies over the edge of a motif" (seed: u32, cut: Cut) {
   shown = Sample.random(seed, cut)
   plan = Plan(shown.design.palette.dyes, shown.layout.areas)
