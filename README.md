@@ -87,16 +87,25 @@ rotation, with `-` for no motif. `rows N` repeats the motif N times down each fi
 
 ## What's proved and what's tested
 
-Proved, for every run that finishes:
-- Each bath covers the color before it, starting from the shell, and every area's color is in the
-  order. (A shorter order from the unproved search is checked on every call before it's used.)
-- The plan waxes each area exactly once, while the egg has its color, or never if it takes the final
-  dye. Acting the plan out leaves each area in its color.
-- If the planner says that no order works, none does, even for each color or pair that it names,
-  taken alone.
-- The size that's chosen for a motif is from `least` to 100%, and passes the test of fit. A motif is
-  shrunk only if 1% more fails that test, and dropped only if its `least` size does.
+The proofs cover every run that finishes. They don't rule out a panic.
 
-Only tested: reading the design, the geometry (including that the test of fit keeps motifs off the
-lines and off each other), that the order has the fewest baths, and that the text and the pictures
-say what the plan does.
+| Proved | Where the proof stops |
+|-|-|
+| Each bath covers the color before it, starting from the shell, and every area's color is in the order. | A shorter order from the unproved search is checked on every call before it's used. Reading your table, and having the fewest baths, are only tested. |
+| Each area is listed for waxing exactly once, while the egg has its color, or never if it takes the final dye. A step's list has one line for each of its areas, and no name twice. | The steps' headings, and that each list is printed under its own, are only tested. |
+| Acting the plan out leaves each area in its color. | That the areas have the places and colors that you chose is only tested. |
+| If the planner says that no order works, none does, even for each color or pair that it names, taken alone. | Putting those colors into words is only tested. |
+| The size that's chosen for a motif is from `least` to 100%, and passes the test of fit. A motif is shrunk only if 1% more fails that test, and dropped only if its `least` size does. | That the test of fit keeps motifs off the lines and off each other is only tested. |
+| Every shape of a fitted motif is placed with the percent that was chosen. Adding a shrunk or dropped copy to the layout counts it once, under that percent. | That each row of each field gets the right copy, that it measures that percent on the shell, and the printed report, are only tested. |
+| No file is changed unless a plan was found. | What's on the sheet is only tested. That it isn't the design's own file is checked on every run. |
+
+Nothing about the geometry or the pictures is proved. Besides fixed examples, they're tested on
+made-up designs: six shapes of egg, every cut, and two lopsided motifs at several turns.
+- Each copy of a motif has a row of a field to itself, stays at least half of `gap` from the lines,
+  and has the turn that it was dealt. The fields come from a separate model of the table of cuts.
+- Each copy is measured on the shell, and the report has to give just those percents and counts. A
+  copy may measure up to 0.4 of a percent less than is reported.
+- The SVG is read back. At points in the grounds, lines and shapes, each view that faces the point
+  has to show the wax and the color that the printed steps put there. Points right at an area's
+  edge or a picture's rim aren't looked at, and nor are the shading and the hairline around each
+  area.
