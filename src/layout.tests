@@ -154,3 +154,10 @@ test "wide lines leave no bare holes where they meet at a tip" {
     }
   }
 }
+
+test "the one motif of an undivided egg faces the front" {
+  dot = lay_out(design_of("band to 100%\nmotifs spot")).areas[1].regions[0]
+
+  // Point 8 is the dot's top.
+  expect dot[8].around.to_degrees().is_near(0.0, 0.01)
+}
