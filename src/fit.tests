@@ -81,3 +81,48 @@ test "a placed motif stays in its field, clear of the lines" (
     expect on_lines.all(other => (other - point).length() > clear)
   }
 }
+
+fn is_symmetric(field: Field) -> Bool {
+  axis = field.middle().around
+  field.corners.all(
+    corner => field.corners.any(
+      other => other.down.is_near(corner.down, 1e-6)
+        and (other.around + corner.around).is_near(2.0 * axis, 1e-6)
+    )
+  )
+}
+
+// Tries spots on the way from each corner, and from the middle of each side, to the field's middle.
+fn most_room_seen(egg: Egg, room: Room) -> F64 {
+  var most = 0.0
+  for at, corner in room.field.corners {
+    next = room.field.corners[(at + 1) % room.field.corners.size]
+    for start in [corner, corner.mix(next, 0.5)] {
+      for step in 1..=10 {
+        spot = start.mix(room.field.middle(), F64(step) / 10.0)
+        most = max(most, distance(egg.point_at(spot), room.border))
+      }
+    }
+  }
+
+  most
+}
+
+test "a motif is on the axis of a symmetric field, and has the most room in a pointed one" {
+  egg = each(hen, Egg(60.0, 20.0, 0.7))
+  (top, bottom) = each((0.0, 1.0), (0.0, 0.3), (0.4, 0.6), (0.8, 1.0))
+  (whole, count) = (egg.tip_to_tip(), each(1, 2, 5))
+  fields = Division { top: whole * top, bottom: whole * bottom, cut: each(Cut.all), count }.fields()
+  row_count = each(1, 3)
+  for field in fields[..fields.size / count].flat_map(field => field.rows(row_count)) {
+    room = Room.of_field(egg, field)
+    expect field.contains(room.center)
+    if is_symmetric(field) {
+      expect room.center.around.is_near(field.middle().around, 1e-9)
+    }
+
+    if field.corners.size == 3 or field.top() == 0.0 or field.bottom().is_near(whole, 1e-10) {
+      expect distance(egg.point_at(room.center), room.border) > 0.97 * most_room_seen(egg, room)
+    }
+  }
+}
