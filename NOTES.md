@@ -27,7 +27,8 @@
 - A shape that wouldn't show, or a band whose fields are narrower than the lines, is refused, since
   it could call for a bath that leaves no trace.
 - A motif is shrunk as a whole, lines included, by whole percents. It sits in the middle of its field
-  or row, or where there's most room if that's a triangle or touches a tip.
+  or row, or where there's most room if that's a triangle or touches a tip. It's never to one side
+  of a symmetric field.
 - Lines that reach a tip end there in a round dot of their own width.
 - A motif keeps as far from the unseen borders of rows and spaces as from a line's center.
 - Lengths are from 0.1 to 400 mm, and counts from 1 to 360. An egg's width is from a third of its

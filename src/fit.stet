@@ -60,7 +60,11 @@ fn roomiest_spot(egg: Egg, field: Field, border: [Point]) -> Spot {
     }
   }
 
-  best
+  // Where only tips and rings limit the space, a whole arc of spots is as good, so the middle wins.
+  // A ring's straight pieces make the space along that arc vary by up to `ripple`.
+  (centered, ripple) = (Spot { ..best, around: field.middle().around }, egg.width / 5000.0)
+  is_as_good = field.contains(centered) and distance(egg.point_at(centered), border) > most - ripple
+  if is_as_good { centered } else { best }
 }
 
 // This is measured straight through the egg, so the distance over the shell is never less.
