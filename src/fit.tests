@@ -126,3 +126,17 @@ test "a motif is on the axis of a symmetric field, and has the most room in a po
     }
   }
 }
+
+test "a garland that goes most of the way around a belt keeps its size" {
+  belt = Division { top: 30.0, bottom: 55.0, cut: :spaces, count: 1 }.fields()[0]
+  garland = motif_of(:line([vec2(-60.0, 0.0), vec2(0.0, 3.0), vec2(60.0, 0.0)], 1.0), 80)
+  expect Room.of_field(hen, belt).fit(hen, garland, 0.0, spacing) == 100
+}
+
+test "a shape can't jump the line at the back of a slim egg" {
+  // The line is 31.4 from the front.
+  slim = Egg(60.0, 20.0, 0.5)
+  belt = Division { top: 10.0, bottom: slim.tip_to_tip() - 10.0, cut: :panels, count: 1 }
+  stray = motif_of(:dot(vec2(32.9, 0.0), 0.5), 100)
+  expect Room.of_field(slim, belt.fields()[0]).fit(slim, stray, 0.0, spacing) is none
+}
