@@ -140,3 +140,38 @@ test "a shape can't jump the line at the back of a slim egg" {
   stray = motif_of(:dot(vec2(32.9, 0.0), 0.5), 100)
   expect Room.of_field(slim, belt.fields()[0]).fit(slim, stray, 0.0, spacing) is none
 }
+
+type Width = Int where 20 <= it <= 60
+type Few = Int where 1 <= it <= 3
+
+test "a motif that lies along the equator is as large as its share of the girth allows" (
+  width: Width,
+  count: Few,
+  x: i8,
+) {
+  egg = Egg(60.0, F64(width), 0.5)
+  belt = Division { top: 10.0, bottom: egg.tip_to_tip() - 10.0, cut: :panels, count }.fields()[0]
+  scale = Room.of_field(egg, belt).fit(egg, motif_of(:dot(vec2(F64(x), 0.0), 0.5), 1), 0.0, spacing)
+
+  // Half of the line and the gap take 1 mm.
+  most = min(100.0 * (pi * F64(width) / F64(2 * count) - 1.0) / (F64(x).abs() + 0.25), 100.0)
+  expect scale is some(percent) and most - 1.1 < F64(percent) < most + 0.1
+}
+
+// If a shape had jumped a line, it would be outside its panel at some smaller size.
+test "a shape ends up on the same side of every line as its motif's center" {
+  egg = Egg(60.0, each(20.0, 45.0), each(0.5, 0.7))
+  count = each(1, 2, 3)
+  panel = Division { top: 0.0, bottom: egg.tip_to_tip() * each(0.2, 1.0), cut: :panels, count }
+  room = Room.of_field(egg, panel.fields()[0])
+  for reach in [15.0, 30.0, 60.0] {
+    for degrees in 7..360 by 25 {
+      middle = turned(vec2(0.0, reach), F64(degrees))
+      scale = room.fit(egg, motif_of(:dot(middle, 0.5), 1), 0.0, spacing) else panic("1% fits")
+      way = List.filled_by(scale, less => middle.scale(F64(less + 1) / 100.0))
+      for point in egg.wrap(room.center, way) {
+        expect point.x * middle.x > 0.0 and egg.spot_at(point).around.abs() < pi / F64(count)
+      }
+    }
+  }
+}
