@@ -120,8 +120,8 @@ fn distinct(corners: [Spot]) -> List<Spot> {
   kept
 }
 
-pub fn Field.contains(self, place: Spot) -> Bool {
-  spot = region.nearest_turn(place, @middle().around)
+// A spot that's a whole turn around the egg from the field doesn't count.
+pub fn Field.contains(self, spot: Spot) -> Bool {
   for at, from in @corners {
     to = @corners[(at + 1) % @corners.size]
     along = vec2(to.around - from.around, to.down - from.down)

@@ -1,4 +1,5 @@
 import ./model
+import ./samples { is_in }
 
 test "each spot of a band is in exactly one row of one field" {
   division = Division { top: 10.0, bottom: 30.0, cut: each(Cut.all), count: each(2, 3, 8) }
@@ -7,7 +8,7 @@ test "each spot of a band is in exactly one row of one field" {
   for down in 5..35 {
     for around in 0..20 {
       spot = Spot { down: F64(down) + 0.137, around: F64(around) * 0.317 + 0.01 }
-      expect rows.count(row => row.contains(spot)) == if 10 <= down < 30 { 1 } else { 0 }
+      expect rows.count(row => is_in(row, spot)) == if 10 <= down < 30 { 1 } else { 0 }
     }
   }
 }
@@ -18,11 +19,8 @@ test "lines run between fields, and never through one" {
   for (from, to) in division.lines() {
     for part in [0.1, 0.4, 0.6, 0.9] {
       spot = from.mix(to, part)
-      expect fields.find_where(field => field.contains(Spot {
-        ..spot,
-        around: spot.around - 0.001,
-      }))
-        != fields.find_where(field => field.contains(Spot { ..spot, around: spot.around + 0.001 }))
+      expect fields.find_where(field => is_in(field, Spot { ..spot, around: spot.around - 0.001 }))
+        != fields.find_where(field => is_in(field, Spot { ..spot, around: spot.around + 0.001 }))
     }
   }
 }
@@ -42,7 +40,7 @@ test "fields and rows have the shapes and the order that README.md gives them" {
     for around in 0..60 {
       spot = Spot { down: F64(down) + 0.137, around: F64(around) * 0.107 + 0.01 }
       place = model.place_in(division, 3, spot)
-      expect rows[place.field][place.row].contains(spot)
+      expect is_in(rows[place.field][place.row], spot)
     }
   }
 }

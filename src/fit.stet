@@ -10,7 +10,7 @@ pub type Room {
   field: Field,
   center: Spot,
   border: List<Point>,  // a path that ends where it began
-  max_reach: F64,       // A motif that reached farther could meet itself behind the egg.
+  is_cap: Bool,
 }
 
 // A field that narrows to a point has its motif where there's most space. Others have it centered.
@@ -19,14 +19,14 @@ pub fn Room.of_field(egg: Egg, field: Field) -> Room {
   is_pointed =
     field.corners.size == 3 or field.top() < 1e-9 or field.bottom() > egg.tip_to_tip() - 1e-9
   center = if is_pointed { roomiest_spot(egg, field, border) } else { field.middle() }
-  Room { field, center, border, max_reach: egg.tip_to_tip() / 2.0 }
+  Room { field, center, border, is_cap: false }
 }
 
 // An undivided field between a tip and a ring, whose motif sits right on the tip.
 pub fn Room.of_cap(egg: Egg, field: Field, tip: F64, ring: F64) -> Room {
   rim = region.edge(egg, Spot { down: ring, around: -pi }, Spot { down: ring, around: pi })
   center = Spot { down: tip, around: 0.0 }
-  Room { field, center, border: closed_path(egg, rim), max_reach: egg.tip_to_tip() }
+  Room { field, center, border: closed_path(egg, rim), is_cap: true }
 }
 
 // How far it is from the room's center to its border.
@@ -112,15 +112,29 @@ pub fn Room.fit(self, egg: Egg, motif: Motif, turn: F64, spacing: Spacing) -> Sc
 }
 
 fn Room.holds(self, egg: Egg, motif: Motif, turn: F64, spacing: Spacing, scale: Scale) -> Bool {
-  if motif.reach() * F64(scale) / 100.0 > @max_reach { return false }
+  // No two spots are farther apart than the tips.
+  if motif.reach() * F64(scale) / 100.0 > egg.tip_to_tip() { return false }
 
   // The points that are tried are within a gap of each other, so no line can slip between them.
   margin = spacing.line_width / 2.0 + spacing.gap
   motif.layers.all(layer => layer.outlines.all(outline => {
-    points =
-      egg.wrap(@center, subdivided(posed(outline, turn, scale), min(spacing.gap, grain(egg))))
-    points.all(point => @field.contains(egg.spot_at(point)) and distance(point, @border) >= margin)
+    drawn = posed(outline, turn, scale)
+    points = egg.wrap(@center, subdivided(drawn, min(spacing.gap, grain(egg))))
+    points.all(point => distance(point, @border) >= margin)
+      and region.traced(egg, @spot_reached(egg, drawn[0]), points).all(spot => @contains(spot))
   }))
+}
+
+// Follows the way from the center to a point of the motif, and counts its turns about the egg. A
+// point that has gone past the border could otherwise come around into the field again.
+fn Room.spot_reached(self, egg: Egg, point: Flat) -> Spot {
+  steps = 1 + ((point.length() / grain(egg)).floor().to_int() else panic("lengths are finite"))
+  way = List.filled_by(steps, step => point.scale(F64(step + 1) / F64(steps)))
+  region.traced(egg, @center, egg.wrap(@center, way))[steps - 1]
+}
+
+fn Room.contains(self, spot: Spot) -> Bool {
+  if @is_cap { @field.top() <= spot.down <= @field.bottom() } else { @field.contains(spot) }
 }
 
 // Lays one of a motif's outlines in the room.

@@ -1,6 +1,7 @@
 import vectors { vec2 }
 import ./fields { Cut, Division }
 import ./motif { Figure, Layer, Symmetry }
+import ./samples
 
 const ball = Egg(40.0, 40.0, 0.5)
 const hen = Egg(58.0, 44.0, 0.56)
@@ -77,7 +78,7 @@ test "a placed motif stays in its field, clear of the lines" (
   clear = (spacing.line_width + spacing.gap) / 2.0
   for spot in room.place(hen, triangle.layers[0].outlines[0], F64(turn), scale) {
     point = hen.point_at(spot)
-    expect field.contains(spot) and top + clear < spot.down < bottom - clear
+    expect samples.is_in(field, spot) and top + clear < spot.down < bottom - clear
     expect on_lines.all(other => (other - point).length() > clear)
   }
 }

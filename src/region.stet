@@ -2,7 +2,7 @@
 // reduced to one turn, so a patch can cross the back of the egg in one piece.
 import math { pi, tau }
 import vectors { vec2 }
-import ./egg { Egg, Flat, Spot }
+import ./egg { Egg, Flat, Point, Spot }
 
 pub type Region = List<Spot>
 
@@ -24,21 +24,28 @@ pub fn of_corners(egg: Egg, corners: [Spot]) -> Region {
 
 // The patch that a flat outline covers when it's wrapped around `center`.
 pub fn of_drawing(egg: Egg, center: Spot, outline: [Flat]) -> Region {
-  var region = List<Spot>(), last = center
-  for point in egg.wrap(center, outline) {
-    last = nearest_turn(egg.spot_at(point), last.around)
-    region.push(last)
-  }
+  var region = traced(egg, center, egg.wrap(center, outline))
 
   // An outline that circles a tip ends a whole turn from its start, so it's closed by that tip.
   first = region.first() else return region
-  end = nearest_turn(first, last.around)
+  end = nearest_turn(first, region[region.size - 1].around)
   if (end.around - first.around).abs() > pi {
     tip = if center.down < egg.tip_to_tip() / 2.0 { 0.0 } else { egg.tip_to_tip() }
     region.extend([end, Spot { ..end, down: tip }, Spot { ..first, down: tip }])
   }
 
   region
+}
+
+// The spots of a path that sets out from `start`, with no jump in `around` at the back of the egg.
+pub fn traced(egg: Egg, start: Spot, path: [Point]) -> List<Spot> {
+  var spots = List<Spot>(), last = start
+  for point in path {
+    last = nearest_turn(egg.spot_at(point), last.around)
+    spots.push(last)
+  }
+
+  spots
 }
 
 // The same place, with `around` as near to `around_hint` as it can be.

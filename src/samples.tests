@@ -1,8 +1,9 @@
 // Makes up designs, and finds the copies of their motifs by looking at what was laid out.
+import math { tau }
 import random { Rng }
 import ./design { Design }
 import ./egg { Spot }
-import ./fields { Cut }
+import ./fields { Cut, Field }
 import ./layout { Layout }
 import ./model
 import ./region { Region }
@@ -151,4 +152,12 @@ pub fn Sample.pose_of(self, placed: Placed) -> Pose {
     turn: steps[0].dot(right).atan2(steps[0].dot(up)).to_degrees(),
     is_mirrored: steps[corner - 1].cross(steps[corner]).dot(corner_up.cross(corner_right)) < 0.0,
   }
+}
+
+// Whether this place on the shell is in the field, whichever lap it's given on.
+pub fn is_in(field: Field, spot: Spot) -> Bool {
+  [-2.0, -1.0, 0.0, 1.0, 2.0].any(laps => field.contains(Spot {
+    ..spot,
+    around: spot.around + tau * laps,
+  }))
 }
