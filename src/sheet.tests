@@ -268,3 +268,23 @@ test "the pictures are in reading order, and none covers another or runs off the
     expect right < drawing.size.x and bottom < drawing.size.y
   }
 }
+
+// Each area is stroked in its own paint, so an edge with no fill beside it shows as a stray line.
+fn expect_no_stray_lines(shape: Str, bands: Str) {
+  shown = Sample.of(samples.opening((58, 44, 56), "white width 1") + "motif mark\n{shape}\n{bands}")
+  plan = Plan(shown.design.palette.dyes, shown.layout.areas)
+  drawing = Drawing.read(draw(shown.design, plan))
+  for camera in cameras {
+    rim = drawing.groups["{camera.caption}-rim"][0]
+    for at in 0..plan.areas.size {
+      for drawn in drawing.groups["{camera.caption}-{at}"] {
+        expect drawn.stray_points().filter(point => rim.covers(point.scale(1.05))) == []
+      }
+    }
+  }
+}
+
+test "a hook that covers a tip has no stray line to that tip" {
+  hook = "polygon gold 12,12 12,-2 -2,-2 -2,2 8,2 8,12"
+  expect_no_stray_lines(hook, "band to 40%\nmotifs mark\nband to 100%")
+}

@@ -26,6 +26,12 @@ pub fn Shape.covers(self, point: Flat) -> Bool {
   @loops.sum(corners => model.winding(corners, point)) != 0
 }
 
+// The corners that have none of the shape's fill within a pixel.
+pub fn Shape.stray_points(self) -> List<Flat> {
+  nearby = List.filled_by(60, at => vec2(F64(at).cos(), F64(at).sin()).scale(F64(at % 3 + 1) / 3.0))
+  @loops.join([]).filter(corner => not nearby.any(offset => @covers(corner + offset)))
+}
+
 pub data Layer { group: Text, paint: Text }
 pub data Picture { caption: Text, center: Flat, layers: List<Layer> }
 
