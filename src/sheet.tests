@@ -288,3 +288,15 @@ test "a hook that covers a tip has no stray line to that tip" {
   hook = "polygon gold 12,12 12,-2 -2,-2 -2,2 8,2 8,12"
   expect_no_stray_lines(hook, "band to 40%\nmotifs mark\nband to 100%")
 }
+
+type Shift = Int where -6 <= it <= 6
+
+test "every edge that's drawn borders its own area" (x: Shift, y: Shift, turn: u8, cut: Cut) {
+  horseshoe = [(9, 9), (9, -9), (-9, -9), (-9, 9), (-2, 9), (-2, -2), (2, -2), (2, 9)]
+  corners = horseshoe.map(corner => "{corner.0 + x},{corner.1 + y}").join(" ")
+  bands =
+    "band to 30%\nmotifs mark\nband to 70% in 2 {cut.name}\nmotifs mark\nband to 100%\nmotifs mark"
+  for shape in ["polygon gold {corners}", "curl gold 0,14 {x},{y} width 4"] {
+    expect_no_stray_lines("{shape} turn {turn}", bands)
+  }
+}
