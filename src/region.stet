@@ -24,17 +24,19 @@ pub fn of_corners(egg: Egg, corners: [Spot]) -> Region {
 
 // The patch that a flat outline covers when it's wrapped around `center`.
 pub fn of_drawing(egg: Egg, center: Spot, outline: [Flat]) -> Region {
-  var region = traced(egg, center, egg.wrap(center, outline))
+  var points = egg.wrap(center, outline)
+  region = traced(egg, center, points)
 
   // An outline that circles a tip ends a whole turn from its start, so it's closed by that tip.
   first = region.first() else return region
-  end = nearest_turn(first, region[region.size - 1].around)
-  if (end.around - first.around).abs() > pi {
-    tip = if center.down < egg.tip_to_tip() / 2.0 { 0.0 } else { egg.tip_to_tip() }
-    region.extend([end, Spot { ..end, down: tip }, Spot { ..first, down: tip }])
-  }
+  if (region[region.size - 1].around - first.around).abs() <= pi { return region }
+  tip = if center.down < egg.tip_to_tip() / 2.0 { 0.0 } else { egg.tip_to_tip() }
 
-  region
+  // The seam to the tip is drawn too, and from the nearest point it stays inside the patch.
+  nearest = region.find_min_by(spot => (spot.down - tip).abs()) else panic("it has a first spot")
+  points.rotate_left(nearest)
+  rim = traced(egg, center, points + [points[0]])
+  rim + [Spot { ..rim[rim.size - 1], down: tip }, Spot { ..rim[0], down: tip }]
 }
 
 // The spots of a path that sets out from `start`, with no jump in `around` at the back of the egg.
