@@ -300,3 +300,28 @@ test "every edge that's drawn borders its own area" (x: Shift, y: Shift, turn: u
     expect_no_stray_lines("{shape} turn {turn}", bands)
   }
 }
+
+// An egg that takes these colors in turn, with a panel of each, and then one more bath.
+fn striped(paints: [Color]) -> (Design, Plan) {
+  var text = "egg 58 by 44\nshell c0 {paints[0]}\nlines c0 width 0.5\n", names = "c0"
+  for at, paint in paints[1..] + [rgb(0, 0, 0)] {
+    text.add("dye c{at + 1} {paint} covers c{at}\n")
+    names.add(" c{at + 1}")
+  }
+
+  shown = Sample.of("{text}band to 100% in {paints.size + 1} spaces\nground {names}")
+  (shown.design, Plan(shown.design.palette.dyes, shown.layout.areas))
+}
+
+test "new wax stands out on a brown egg that has been lime, turquoise, pink and blue" {
+  paints = [
+    rgb(255, 255, 255),
+    rgb(127, 255, 0),
+    rgb(0, 229, 255),
+    rgb(255, 0, 204),
+    rgb(41, 41, 255),
+    rgb(43, 29, 18),
+  ]
+  (wanted, plan) = striped(paints)
+  expect contrast(wax_color(wanted, plan, 5), paints) > 0.1
+}
