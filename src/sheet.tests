@@ -325,3 +325,15 @@ test "new wax stands out on a brown egg that has been lime, turquoise, pink and 
   (wanted, plan) = striped(paints)
   expect contrast(wax_color(wanted, plan, 5), paints) > 0.1
 }
+
+test "new wax stands out from the egg and the pencil, even if each bath is the last wax's color" (
+  start: [(u8, u8, u8); 3],
+) {
+  var paints = start.map(((red, green, blue)) => rgb(red, green, blue))
+  while paints.size <= 20 {
+    (wanted, plan) = striped(paints)
+    new_wax = wax_color(wanted, plan, paints.size - 1)
+    expect contrast(new_wax, paints + pencils) > 0.1
+    paints.push(new_wax)
+  }
+}
