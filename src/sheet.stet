@@ -142,7 +142,14 @@ const markers = [rgb(0, 229, 255), rgb(255, 0, 204), rgb(118, 255, 3), rgb(41, 4
 fn wax_color(design: Design, plan: Plan, stage: Size) -> Color {
   on_egg = List.filled_by(stage + 1, earlier => egg_color(design, plan, earlier))
   if contrast(soot, on_egg) > 0.25 { return soot }
-  markers.max_by(marker => contrast(marker, on_egg)) else panic("there are markers")
+  marker = markers.max_by(each => contrast(each, on_egg)) else panic("there are markers")
+  if contrast(marker, on_egg) > 0.15 { marker } else { least_like(on_egg + pencils) }
+}
+
+// Chooses among six levels each of red, green and blue.
+fn least_like(taken: [Color]) -> Color {
+  grid = List.filled_by(216, at => rgb(u8(at / 36 * 51), u8(at / 6 % 6 * 51), u8(at % 6 * 51)))
+  grid.max_by(color => contrast(color, taken)) else panic("the grid has colors")
 }
 
 const pencils = [rgb(100, 100, 110), rgb(200, 200, 210)]
