@@ -337,3 +337,9 @@ test "new wax stands out from the egg and the pencil, even if each bath is the l
     paints.push(new_wax)
   }
 }
+
+test "an egg with no dividing lines has no key for pencil" {
+  plain = Sample.of(samples.opening((58, 44, 56), "black width 1") + "band to 100%\nground red")
+  svg = draw(plain.design, Plan(plain.design.palette.dyes, plain.layout.areas))
+  expect svg.count(">pencil only<") == 0
+}
