@@ -343,3 +343,16 @@ test "an egg with no dividing lines has no key for pencil" {
   svg = draw(plain.design, Plan(plain.design.palette.dyes, plain.layout.areas))
   expect svg.count(">pencil only<") == 0
 }
+
+test "a row's legend has just the paints that its pictures use" {
+  bands = each("band to 100%", "band to 30%\nband to 100%") + each("", " in 3 {each(Cut.all).name}")
+  lines = "{each("white", "gold", "black")} width 1"
+  shown = Sample.of(samples.opening((58, 44, 56), lines) + "{bands}\nground red\nmotifs flag")
+  drawing = Drawing.read(draw(shown.design, Plan(shown.design.palette.dyes, shown.layout.areas)))
+  for stage in drawing.rows[..drawing.rows.size - 1] {
+    layers = stage.pictures.flat_map(seen => seen.layers)
+    used =
+      layers.filter(layer => not drawing.groups[layer.group].is_empty()).map(layer => layer.paint)
+    expect Set.of(stage.legend.values().join([])) == Set.of(used)
+  }
+}
