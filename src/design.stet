@@ -29,6 +29,10 @@ pub data Design {
   bands: List<Band>,
 }
 
+pub fn Design.has_lines(self) -> Bool {
+  @bands.size > 1 or @bands.any(band => band.division.cut is not :spaces)
+}
+
 type Heading = egg | shell | dye | lines | motif | band
 
 // A line that begins with a heading, and those that belong to it.

@@ -156,10 +156,8 @@ const pencils = [rgb(100, 100, 110), rgb(200, 200, 210)]
 
 // Until the dividing lines are waxed, the decorator needs to see where they'll go.
 fn pencil_color(design: Design, plan: Plan, stage: Size) -> Color? {
-  if stage == plan.bath_count() or wax.coat(plan.colors, design.line_color, stage) is not :bare {
-    return none
-  }
-
+  if stage == plan.bath_count() or not design.has_lines() { return none }
+  if wax.coat(plan.colors, design.line_color, stage) is not :bare { return none }
   pencils.max_by(pencil => contrast(pencil, [egg_color(design, plan, stage)]))
 }
 
