@@ -161,3 +161,13 @@ test "the one motif of an undivided egg faces the front" {
   // Point 8 is the dot's top.
   expect dot[8].around.to_degrees().is_near(0.0, 0.01)
 }
+
+test "a band isn't refused while each of its fields has some ground in view" {
+  (width, bands) = each(
+    ("3", "band to 3.5%\nband to 100%"),  // The cap is 5.6 across, and shows 2.6 of that.
+    ("2", "band to 4%\nband to 50% in 56 panels\nband to 100%"),  // The panels widen to 2.4.
+    ("100", "band to 100%"),  // There are no lines at all.
+  )
+  wanted = design.read("{opening.replace("0.6", width)}\n{bands}")
+  expect lay_out(wanted).areas.count(area => area.is_ground) == wanted.bands.size
+}
