@@ -1,3 +1,4 @@
+import math { tau }
 import vectors { vec2 }
 import ./fields { Cut }
 import ./model { Cell }
@@ -170,4 +171,42 @@ test "a band isn't refused while each of its fields has some ground in view" {
   )
   wanted = design.read("{opening.replace("0.6", width)}\n{bands}")
   expect lay_out(wanted).areas.count(area => area.is_ground) == wanted.bands.size
+}
+
+// Whether each kind of field in each band has a spot that's `radius` from all the lines.
+fn has_clear_spots(wanted: Design, radius: F64) -> Bool {
+  wanted.bands.all(band => {
+    (division, kinds) = (band.division, model.fields_per_repeat(band.division.cut))
+    var seen = Set<Int>()
+    for at in 0..1000 {
+      spot = Spot {
+        down: division.top + (division.bottom - division.top) * (F64(at) + 0.5) / 1000.0,
+        around: tau * (0.381966 * F64(at) % 1.0) / F64(division.count),
+      }
+
+      kind = model.cell_at(wanted, spot).place.field % kinds
+      if not seen.has(kind) and not model.is_near_line(wanted, spot, radius) { seen.add(kind) }
+    }
+
+    seen.size == kinds
+  })
+}
+
+test "the lines are refused from just the width at which they'd hide a field" {
+  division = each("", "in {each(3, 24)} {each(Cut.all).name}")
+  bands = each(
+    "band to 6% {division}\nband to 100%",
+    "band to 8%\nband to 45% {division}\nband to 100%",
+    "band to 50%\nband to 55% {division}\nband to 100%",
+    "band to 90%\nband to 100% {division}",
+  )
+  var wanted = design_of(bands)
+  wanted.spacing.line_width = 0.01  // The finest line that can be asked for hides some of these.
+  while not wanted.bands.any(band => is_smothered(wanted, band)) {
+    wanted.spacing.line_width *= 1.1
+  }
+
+  half = wanted.spacing.line_width / 2.0
+  expect has_clear_spots(wanted, 0.75 * half)
+  expect not has_clear_spots(wanted, 1.05 * half)
 }
