@@ -75,11 +75,14 @@ pub fn dividing_lines(design: Design, width: F64) -> List<Region> {
 // Whether the lines would leave nothing of some field.
 fn is_smothered(design: Design, band: Band) -> Bool {
   (egg, width, division) = (design.egg, design.spacing.line_width, band.division)
-  if division.cut is :spaces { return division.bottom - division.top <= width }
+  if division.cut is :spaces {
+    rings = Int(division.top > 0.0) + Int(division.bottom < egg.tip_to_tip())
+    return division.bottom - division.top <= F64(rings) * width / 2.0
+  }
 
   var kinds = division.fields().sorted_by(field => field.kind)
   kinds.dedup_by(field => field.kind)
-  kinds.any(field => Room.of_field(egg, field).radius(egg) <= width / 2.0)
+  kinds.any(field => fit.most_space(egg, field) <= width / 2.0)
 }
 
 fn Layout.add(edit self, take area: Area) {
