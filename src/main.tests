@@ -123,3 +123,12 @@ test "the designs that come with the program are planned" with scenarios {
     expect run_eggs().stdout.starts_with("Dye order: {colors}\n")
   })
 }
+
+test "a name can't send commands to the terminal" with scenarios {
+  with_design(sample.replace("seed", "\u{1b}[2Kseed").replace("red", "r\u{8}ed"), () => {
+    printed = run_eggs().stdout
+    expect printed.contains("band 1, \u{fffd}[2Kseed, shape 1")
+      and printed.contains("bare is r\u{fffd}ed.")
+    expect printed.char_list().all(each => each == '\n' or not each.is_unsafe_to_print())
+  })
+}
