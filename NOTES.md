@@ -33,4 +33,5 @@
 - A motif keeps as far from the unseen borders of rows and spaces as from a line's center.
 - Lengths are from 0.1 to 400 mm, and counts from 1 to 360. An egg's width is from a third of its
   length to all of it, and `widest` is from 30% to 70%.
+- A control character in a name is read as U+FFFD.
 - The sheet replaces any file of its name, except the design itself.

@@ -1,4 +1,5 @@
 // Splits a design file into lines, and reads the words and numbers on each.
+import printf
 import vectors { vec2 }
 import ./egg { Flat }
 
@@ -11,11 +12,11 @@ pub type Line {
   rest: List<Text>,  // the words that haven't been read
 }
 
-// Leaves out blank lines and comments.
+// Leaves out blank lines and comments. Any word may be printed, so each is made safe for that.
 pub fn lines_of(text: Str) -> List<Line> {
   var lines = List<Line>()
   for index, line in text.trim_prefix("\u{feff}").lines() {
-    words: List<Text> = line.cut_text("//").0.words().map(word => "{word}")
+    words: List<Text> = line.cut_text("//").0.words().map(printf.replace_control_chars)
     keyword = words.first() else continue
     lines.push(Line { number: index + 1, keyword, rest: words[1..] })
   }
