@@ -56,3 +56,5 @@ test "a mistake is reported with its line" {
   expect complaint("rows 2", "ground red") == "12: this band already has a line for 'ground'"
   expect complaint("rows 2", "rows 2 3") == "12: didn't expect '3'"
 }
+
+test "an egg of 58.2 by 19.4 is read" { expect complaint("58 by 44", "58.2 by 19.4") == "none" }
