@@ -58,3 +58,13 @@ test "a mistake is reported with its line" {
 }
 
 test "an egg of 58.2 by 19.4 is read" { expect complaint("58 by 44", "58.2 by 19.4") == "none" }
+
+test "the slimmest egg is a third as wide as it's long, at every size" {
+  for tenths in 2..=1333 {
+    length = (F64(3 * tenths) / 10.0).to_fixed(1)
+    for (short, is_allowed) in [(0.0, true), (0.001, false)] {
+      width = (F64(tenths) / 10.0 - short).to_fixed(3)
+      expect (complaint("58 by 44", "{length} by {width}") == "none") == is_allowed
+    }
+  }
+}
