@@ -87,7 +87,9 @@ fn read_egg(take line: Line) -> Egg {
   width = line.measure(:length)
   widest = if line.accept("widest") { line.measure(:widest) } else { 55.0 }
   line.finish()
-  if not (length / 3.0 <= width <= length) {
+
+  // A third of the length may have been rounded up.
+  if not (length / 3.0 - 1e-9 <= width <= length) {
     fail line.mistake("an egg's width is from a third of its length to all of it")
   }
 
