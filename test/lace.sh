@@ -14,3 +14,9 @@ plan() {
 
 curls='curl white 0,140 0,100 width 0.1 mirrored times 360'
 plan "$curls" 'dot white 0,0 width 2'
+
+# The time mustn't depend on which shape comes first, or on there being several busy ones.
+petals='petal white 1,10 1,55 width 0.1 mirrored times 360'
+lines='line white 0,150 3,160 0,170 3,180 0,190 width 0.1 mirrored times 360'
+plan "$curls" "$petals" "$lines"
+plan "$lines" "$petals" "$curls"
