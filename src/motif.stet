@@ -119,21 +119,27 @@ pub fn subdivided(outline: [Flat], spacing: F64) -> Outline {
 // Finds a layer that has no area of its own, since it's flat or later layers cover all of it. Such
 // a layer could call for a bath that leaves no trace.
 pub fn Motif.find_hidden_layer(self) -> Size? {
-  var is_seen = List.filled(@layers.size, false)
+  for at in 0..@layers.size {
+    if not @shows(at) { return at }
+  }
 
-  // Whatever shows is bounded by edges, so it's enough to look on both sides of each.
-  for layer in @layers {
-    for outline in layer.outlines {
-      for probe in probes_beside(outline) {
-        top = @layers.find_last_where(each => each.outlines.any(shape => encloses(shape, probe)))
-        if top is some(at) { is_seen[at] = true }
-      }
+  none
+}
 
-      if not is_seen.has(false) { return none }
+// Whatever shows is bounded by edges, so it's enough to look on both sides of each. The layer's own
+// edges come first, since they nearly always settle it at once.
+fn Motif.shows(self, at: Size) -> Bool {
+  for step in 0..@layers.size {
+    for outline in @layers[(at + step) % @layers.size].outlines {
+      if probes_beside(outline).any(probe => @top_layer(probe) == at) { return true }
     }
   }
 
-  is_seen.find(false)
+  false
+}
+
+fn Motif.top_layer(self, point: Flat) -> Size? {
+  @layers.find_last_where(layer => layer.outlines.any(outline => encloses(outline, point)))
 }
 
 fn probes_beside(outline: [Flat]) -> List<Flat> {
