@@ -14,9 +14,12 @@ pub fn Table.covers(self, dye: ColorId, under: ColorId) -> Bool {
   dye < @size and under < @size and @pairs.has((dye, under))
 }
 
-// Whether an egg can take these colors, one after another.
+// Whether an egg can take these colors, one after another. This mustn't call `covers`, or a slip
+// there would change the claims along with the search.
 pub spec fn Table.allows(self, colors: [ColorId]) -> Bool {
-  every i in 1..colors.size { @covers(colors[i], colors[i - 1]) }
+  every i in 1..colors.size {
+    colors[i] < @size and colors[i - 1] < @size and @pairs.has((colors[i], colors[i - 1]))
+  }
 }
 
 pub spec fn Table.is_route(self, colors: [ColorId], from: ColorId, to: ColorId) -> Bool {

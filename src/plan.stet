@@ -18,7 +18,7 @@ pub fn Plan.new(dyes: Table, take areas: List<Area>) -> Plan {
     identical(result.areas, old areas) and is_order(dyes, [], result.colors)
   }
 
-  // This reads the table itself, and so would catch a slip in `covers`.
+  // This reads the table itself, and so would catch a slip in `is_order`.
   claim if succeeds {
     every bath in 1..result.colors.size {
       dyes.pairs.has((result.colors[bath], result.colors[bath - 1]))
