@@ -122,9 +122,12 @@ fn Room.holds(self, egg: Egg, motif: Motif, turn: F64, spacing: Spacing, scale: 
   margin = spacing.line_width / 2.0 + spacing.gap
   motif.layers.all(layer => layer.outlines.all(outline => {
     drawn = posed(outline, turn, scale)
+    start = @spot_reached(egg, drawn[0])
+    if not @contains(start) { return false }
+
     points = egg.wrap(@center, subdivided(drawn, min(spacing.gap, grain(egg))))
-    points.all(point => distance(point, @border) >= margin)
-      and region.traced(egg, @spot_reached(egg, drawn[0]), points).all(spot => @contains(spot))
+    region.traced(egg, start, points).all(spot => @contains(spot))
+      and points.all(point => distance(point, @border) >= margin)
   }))
 }
 
