@@ -5,6 +5,13 @@
   baths obey the table, so it may, as with an orange rinse between green and red.
 - Is a motif that's crowded away from the tips treated like one near them? Here it is: any motif
   that doesn't fit is shrunk, and then dropped.
+- How little of a shape or a ground counts as showing? Here any sliver does, and gets its bath. That
+  includes a dot under the end of a line of the same width, since round edges are drawn as polygons.
+  The alternative is to refuse what's thinner than a stylus can draw.
+- Should a band be refused if it lists more grounds, motifs or turns than it has fields? Here the
+  extra ones go unused, and nothing says so.
+- Should the sheet grow with the egg? Here every egg is drawn 280 pixels long, and each area 0.2 of
+  a pixel too wide all round, so a gap of under 1/700 of the egg's length doesn't show.
 
 ## Rules that always hold
 1. Each bath covers the color before it, by my table, starting from the bare shell.
@@ -24,7 +31,7 @@
 - A color that only dropped motifs have needs no bath. An egg that's all shell color needs no wax.
 - A band with no `ground` keeps the shell's color.
 - The shell's color can't be a bath. To bleach, list the bleach as a dye.
-- A shape that wouldn't show, or a band whose fields are narrower than the lines, is refused, since
+- A shape that wouldn't show, or a band with a field that the lines would hide, is refused, since
   it could call for a bath that leaves no trace.
 - A motif is shrunk as a whole, lines included, by whole percents. It sits in the middle of its field
   or row, or where there's most room if that's a triangle or touches a tip. It's never to one side

@@ -95,7 +95,7 @@ The proofs cover every run that finishes. They don't rule out a panic.
 | Each area is listed for waxing exactly once, while the egg has its color, or never if it takes the final dye. A step's list has one line for each of its areas, and no name twice. | The steps' headings, and that each list is printed under its own, are only tested. |
 | Acting the plan out leaves each area in its color. | That the areas have the places and colors that you chose is only tested. |
 | If the planner says that no order works, none does, even for each color or pair that it names, taken alone. | Putting those colors into words is only tested. |
-| The size that's chosen for a motif is from `least` to 100%, and passes the test of fit. A motif is shrunk only if 1% more fails that test, and dropped only if its `least` size does. | That the test of fit keeps motifs off the lines and off each other is only tested. |
+| The size that's chosen for a motif is from `least` to 100%, and passes the test of fit. A motif is shrunk only if 1% more fails that test, and dropped only if its `least` size does. | That the test of fit keeps motifs off the lines and off each other, and passes those that have room, is only tested. |
 | Every shape of a fitted motif is placed with the percent that was chosen. Adding a shrunk or dropped copy to the layout counts it once, under that percent. | That each row of each field gets the right copy, that it measures that percent on the shell, and the printed report, are only tested. |
 | No file is changed unless a plan was found. | What's on the sheet is only tested. That it isn't the design's own file is checked on every run. |
 
@@ -107,5 +107,6 @@ made-up designs: six shapes of egg, every cut, and two lopsided motifs at severa
   copy may measure up to 0.4 of a percent less than is reported.
 - The SVG is read back. At points in the grounds, lines and shapes, each view that faces the point
   has to show the wax and the color that the printed steps put there. Points right at an area's
-  edge or a picture's rim aren't looked at, and nor are the shading and the hairline around each
-  area.
+  edge or a picture's rim aren't looked at, and nor is the shading.
+- The hairline around an area has to stay beside it, a legend has just the paints that its pictures
+  use, and new wax stands out on an egg that has had up to 20 colors.
