@@ -132,3 +132,68 @@ test "a name can't send commands to the terminal" with scenarios {
     expect printed.char_list().all(each => each == '\n' or not each.is_unsafe_to_print())
   })
 }
+
+// Neither of green and red covers the other. What follows this begins on line 7.
+const rival_dyes = """
+  egg 58 by 44
+  shell white #fbf6ea
+  dye green #3f9b4b covers white
+  dye red #b81d24 covers white
+  dye black #111111 covers white green red
+  lines white width 0.6
+
+  """
+
+fn expect_refused(lines: [Str], message: Str) {
+  with_design(rival_dyes + lines.join("\n"), () => {
+    scenarios.write_file("out.svg", "old")
+    expect run_eggs() == CommandResult { exit_code: 2, stderr: "eggs: {message}\n" }
+    expect read_file("out.svg") == "old"
+  })
+}
+
+fn expect_planned(lines: [Str], stdout: Str) {
+  with_design(rival_dyes + lines.join("\n"), () => {
+    expect run_eggs() == CommandResult { stdout }
+  })
+}
+
+const seed_motif = "motif seed\ndot white 0,0 width 2"
+
+test "a list with more entries than its band has fields is refused" with scenarios {
+  berry = "motif berry\ndot red 0,0 width 2"
+  expect_refused(
+    [seed_motif, berry, "band to 100%", "ground black", "motifs seed berry", "rows 4"],
+    "line 13: 'motifs' has 2 entries, but this band has only 1 field",
+  )
+  expect_refused(
+    ["band to 100% in 2 panels", "ground red black green"],
+    "line 8: 'ground' has 3 entries, but this band has only 2 fields",
+  )
+  expect_refused(
+    [
+      seed_motif,
+      "band to 100% in 2 zigzags",
+      "ground black",
+      "motifs seed",
+      "turns 0 90 180 270 45",
+    ],
+    "line 12: 'turns' has 5 entries, but this band has only 4 fields",
+  )
+}
+
+test "a list that's no longer than that is dealt, evenly or not" with scenarios {
+  lists = "ground black black black red\nmotifs seed - seed\nturns 0 90 180 270"
+  expected = """
+    Dye order: white > red > black
+
+    1. Wax what stays white, then dye the egg red.
+       - band 1, seed, shape 1 (dot)
+       - dividing lines
+    2. Wax what stays red, then dye the egg black.
+       - band 1, red ground
+    3. Melt the wax off. Whatever was left bare is black.
+
+    """
+  expect_planned([seed_motif, "band to 100% in 2 zigzags", lists], expected)
+}
