@@ -20,6 +20,12 @@ pub data Band {
   rows: Size = 1,
 }
 
+// Field n gets entry n of each list, so then no entry goes unused.
+spec fn Band.has_a_field_for_each_entry(self) -> Bool {
+  count = @division.fields().size
+  @grounds.size <= count and @motifs.size <= count and @turns.size <= count
+}
+
 // The bands run from the top tip to the bottom one, and leave nothing out.
 pub data Design {
   egg: Egg,
@@ -39,6 +45,10 @@ type Heading = egg | shell | dye | lines | motif | band
 data Block { heading: Heading, head: Line, body: List<Line> }
 
 pub fn read(text: Str) -> Design {
+  claim if succeeds {
+    every band in result.bands { band.has_a_field_for_each_entry() }
+  }
+
   blocks = blocks_of(text)
   egg = read_egg(only(blocks, :egg))
   dye_lines = blocks.filter(block => block.heading is :dye).map(block => block.head)

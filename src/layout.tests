@@ -210,3 +210,26 @@ test "the lines are refused from just the width at which they'd hide a field" {
   expect has_clear_spots(wanted, 0.75 * half)
   expect not has_clear_spots(wanted, 1.05 * half)
 }
+
+test "a list's last entry changes the egg, or the list is refused for having too many" {
+  (keyword, usual, last) = each(
+    ("ground", "red", "blue"),
+    ("motifs", "-", "pip"),
+    ("motifs", "pip", "-"),
+    ("turns", "0", "90"),
+  )
+  division = each("", "in {each(1, 3)} {each(Cut.all).name}")
+  band = "motif pip least 1%\ndot blue 0,1 width 1\nband to 20%\nband to 80% {division}"
+  rest = "rows {each(1, 2)}\n{if keyword == "turns" { "motifs pip" } else { "" }}\nband to 100%"
+  fields = model.field_count(design_of("{band}\n{rest}").bands[1].division)
+
+  entries = each(1, max(fields - 1, 1), fields, fields + 1, 2 * fields)
+  list = "{band}\n{keyword} {"{usual} ".repeat(entries - 1)}"
+  wanted = design_of("{list}{last}\n{rest}") catch e {
+    expect entries > fields and e.line == 12
+    expect e.message.words().filter_map(word => word.to_int()) == [entries, fields]
+    return
+  }
+
+  expect lay_out(wanted).areas != lay_out(design_of("{list}{usual}\n{rest}")).areas
+}
