@@ -8,8 +8,6 @@
 - How little of a shape or a ground counts as showing? Here any sliver does, and gets its bath. That
   includes a dot under the end of a line of the same width, since round edges are drawn as polygons.
   The alternative is to refuse what's thinner than a stylus can draw.
-- Should a band be refused if it lists more grounds, motifs or turns than it has fields? Here the
-  extra ones go unused, and nothing says so.
 - Should the sheet grow with the egg? Here every egg is drawn 280 pixels long, and each area 0.2 of
   a pixel too wide all round, so a gap of under 1/700 of the egg's length doesn't show.
 
@@ -23,6 +21,8 @@
 6. A motif is never larger than I drew it or smaller than I allow, and I'm told of each one that's
    shrunk or dropped.
 7. The pictures show the same waxing as the written plan.
+8. In a design that's planned, every ground, motif and turn that I list under a band is dealt to at
+   least one field.
 
 ## Other rules
 - The order has the fewest baths, and a tie goes to the dye that's listed first. With more than 14

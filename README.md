@@ -83,7 +83,8 @@ cut is one field, and if it's at one tip, its motif sits on that tip.
 | `stars` | eight triangles, clockwise from the top |
 
 Under a band, `ground NAME...`, `motifs NAME...` and `turns ANGLE...` are dealt out to its fields in
-rotation, with `-` for no motif. `rows N` repeats the motif N times down each field.
+rotation, with `-` for no motif. A list with more entries than the band has fields is refused, and
+a `-` counts as an entry. `rows N` repeats a field's motif N times down it. Rows aren't fields.
 
 ## What's proved and what's tested
 
@@ -97,6 +98,7 @@ The proofs cover every run that finishes. They don't rule out a panic.
 | If the planner says that no order works, none does, even for each color or pair that it names, taken alone. | Putting those colors into words is only tested. |
 | The size that's chosen for a motif is from `least` to 100%, and passes the test of fit. A motif is shrunk only if 1% more fails that test, and dropped only if its `least` size does. | That the test of fit keeps motifs off the lines and off each other, and passes those that have room, is only tested. |
 | Every shape of a fitted motif is placed with the percent that was chosen. Adding a shrunk or dropped copy to the layout counts it once, under that percent. | That each row of each field gets the right copy, that it measures that percent on the shell, and the printed report, are only tested. |
+| In a design that's planned, no band has more grounds, motifs or turns than it has fields. | Reading the lists and dealing them out, accepting those that aren't too long, and the refusal's words, are only tested. |
 | No file is changed unless a plan was found. | What's on the sheet is only tested. That it isn't the design's own file is checked on every run. |
 
 Nothing about the geometry or the pictures is proved. Besides fixed examples, they're tested on

@@ -22,7 +22,7 @@ pub data Band {
 
 // Field n gets entry n of each list, so then no entry goes unused.
 spec fn Band.has_a_field_for_each_entry(self) -> Bool {
-  count = @division.fields().size
+  count = @division.field_count()
   @grounds.size <= count and @motifs.size <= count and @turns.size <= count
 }
 
@@ -192,6 +192,10 @@ fn read_layer(take line: Line, palette: Palette) -> Layer {
 
 // band to N% [in N CUT]
 fn read_bands(blocks: [Block], egg: Egg, palette: Palette, motifs: [Motif]) -> List<Band> {
+  claim if succeeds {
+    every band in result { band.has_a_field_for_each_entry() }
+  }
+
   var bands = List<Band>(), start = 0.0
   for block in blocks.filter(block => block.heading is :band) {
     var head = copy block.head
@@ -207,6 +211,8 @@ fn read_bands(blocks: [Block], egg: Egg, palette: Palette, motifs: [Motif]) -> L
     (top, bottom) = (egg.tip_to_tip() * (start / 100.0), egg.tip_to_tip() * (end / 100.0))
     var band = Band { line: head.number, division: Division { top, bottom, cut, count } }
     for at, line in block.body {
+      invariant band.has_a_field_for_each_entry()
+
       if block.body[..at].any(earlier => earlier.keyword == line.keyword) {
         fail line.mistake("this band already has a line for '{line.keyword}'")
       }
@@ -234,6 +240,8 @@ fn read_cut(edit line: Line) -> (Int, Cut) {
 }
 
 fn Band.read_setting(edit self, take line: Line, palette: Palette, motifs: [Motif]) {
+  claim if succeeds { @has_a_field_for_each_entry() }
+
   match line.keyword {
     "ground" => @grounds = line.words("a color's name").map(name => palette.find(name, line))
     "motifs" => @motifs = line.words("a motif's name").map(name => find_motif(motifs, name, line))
@@ -246,6 +254,15 @@ fn Band.read_setting(edit self, take line: Line, palette: Palette, motifs: [Moti
   }
 
   line.finish()
+
+  // The earlier lists have passed this test, so one that's too long is this line's.
+  entries = max(@grounds.size, max(@motifs.size, @turns.size))
+  count = @division.field_count()
+  if entries > count {
+    fail line.mistake(
+      "'{line.keyword}' has {entries} entries, but this band has only {count.with_noun("field")}"
+    )
+  }
 }
 
 fn find_motif(motifs: [Motif], name: Str, line: Line) -> Motif? {

@@ -49,10 +49,18 @@ pub data Division { top: F64, bottom: F64, cut: Cut, count: Int }
 // Fields of one band that have the same `kind` differ only by a turn about the egg's axis.
 pub data Field { kind: Int, corners: List<Spot> }
 
+pub fn Division.field_count(self) -> Int { @count * field_marks(@cut).size }
+
 pub fn Division.fields(self) -> List<Field> {
+  claim if @count >= 0 { result.size == @field_count() }
+
   var fields = List<Field>()
   for repeat in 0..@count {
+    invariant fields.size == repeat * field_marks(@cut).size
+
     for kind, marks in field_marks(@cut) {
+      invariant fields.size == repeat * field_marks(@cut).size + kind
+
       fields.push(Field { kind, corners: marks.map(mark => @spot(repeat, mark)) })
     }
   }

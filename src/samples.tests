@@ -45,17 +45,27 @@ pub fn opening(egg: (Int, Int, Int), lines: Str) -> Text {
 }
 
 fn band(edit rng: Rng, end: Int, cut: Cut) -> Text {
-  division = if rng.below(6) == 0 { "" } else { "in {pick(edit rng, [1, 2, 3, 4, 7])} {cut.name}" }
-  turns = List.filled_by(rng.below(3) + 1, _ => "{rng.below(721) - 360}")
+  var division = "", fields = 1
+  if rng.below(6) != 0 {
+    count = pick(edit rng, [1, 2, 3, 4, 7])
+    division = "in {count} {cut.name}"
+    fields = count * model.fields_per_repeat(cut)
+  }
+
+  turns = List.filled_by(rng.below(3) + 1, _ => "{rng.below(721) - 360}").join(" ")
+  grounds = pick(edit rng, ["red", "black white", "red black gold"])
+  motifs = pick(edit rng, ["flag", "hook", "flag hook", "hook - flag", "flag flag hook - hook"])
   """
     band to {end}% {division}
-      ground {pick(edit rng, ["red", "black white", "red black gold"])}
-      motifs {pick(edit rng, ["flag", "hook", "flag hook", "hook - flag", "flag flag hook - hook"])}
-      turns {turns.join(" ")}
+      ground {first_words(grounds, fields)}
+      motifs {first_words(motifs, fields)}
+      turns {first_words(turns, fields)}
       rows {pick(edit rng, [1, 1, 2, 3])}
 
     """
 }
+
+fn first_words(text: Str, count: Size) -> Text { text.words().list().first_items(count).join(" ") }
 
 fn pick<T: Copy>(edit rng: Rng, choices: [T]) -> T { choices[rng.below(choices.size)] }
 
