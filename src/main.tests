@@ -197,3 +197,29 @@ test "a list that's no longer than that is dealt, evenly or not" with scenarios 
     """
   expect_planned([seed_motif, "band to 100% in 2 zigzags", lists], expected)
 }
+
+const hidden = "none of this shape would show: it's flat, or later shapes cover it"
+
+test "a dot under the round end of a line is refused, whatever the ground" with scenarios {
+  (width, end, ground) = each((2, "3,5", "red"), (12, "1,3", "black"))
+  pin = "motif pin\ndot green 0,0 width {width}\nline white 0,0 {end} width {width}"
+  band = "band to 100% in 4 panels\nground {ground}\nmotifs pin"
+  expect_refused([pin, band], "line 8: {hidden}")
+}
+
+test "a thin rim gets its bath, and the smallest dot gets its wax" with scenarios {
+  pin = "motif pin\ndot green 0,0 width 2.2\nline white 0,0 3,5 width 2\ndot white -3,-3 width 0.1"
+  expected = """
+    Dye order: white > green > black
+
+    1. Wax what stays white, then dye the egg green.
+       - band 1, pin, shape 2 (line)
+       - band 1, pin, shape 3 (dot)
+       - dividing lines
+    2. Wax what stays green, then dye the egg black.
+       - band 1, pin, shape 1 (dot)
+    3. Melt the wax off. Whatever was left bare is black.
+
+    """
+  expect_planned([pin, "band to 100% in 4 panels", "ground black", "motifs pin"], expected)
+}
