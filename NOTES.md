@@ -5,9 +5,6 @@
   baths obey the table, so it may, as with an orange rinse between green and red.
 - Is a motif that's crowded away from the tips treated like one near them? Here it is: any motif
   that doesn't fit is shrunk, and then dropped.
-- How little of a shape or a ground counts as showing? Here any sliver does, and gets its bath. That
-  includes a dot under the end of a line of the same width, since round edges are drawn as polygons.
-  The alternative is to refuse what's thinner than a stylus can draw.
 - Should the sheet grow with the egg? Here every egg is drawn 280 pixels long, and each area 0.2 of
   a pixel too wide all round, so a gap of under 1/700 of the egg's length doesn't show.
 
@@ -23,6 +20,8 @@
 7. The pictures show the same waxing as the written plan.
 8. In a design that's planned, every ground, motif and turn that I list under a band is dealt to at
    least one field.
+9. A shape that later ones wholly cover never costs me a bath, and is never the reason that no order
+   works.
 
 ## Other rules
 - The order has the fewest baths, and a tie goes to the dye that's listed first. With more than 14
@@ -32,7 +31,9 @@
 - A band with no `ground` keeps the shell's color.
 - The shell's color can't be a bath. To bleach, list the bleach as a dye.
 - A shape that wouldn't show, or a band with a field that the lines would hide, is refused, since
-  it could call for a bath that leaves no trace.
+  it could call for a bath that leaves no trace. README.md says how much of a shape has to show.
+  Any sliver of a ground counts as showing, and gets its bath.
+- A line or a curl whose points are all the same is flat, and isn't taken as a dot.
 - A motif is shrunk as a whole, lines included, by whole percents. It sits in the middle of its field
   or row, or where there's most room if that's a triangle or touches a tip. It's never to one side
   of a symmetric field.

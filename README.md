@@ -69,6 +69,11 @@ can end with `[mirrored] [turn ANGLE] [times N]`, where `times` repeats it in a 
 | `petal NAME X,Y X,Y width W` | its base and its tip |
 | `curl NAME X,Y X,Y width W` | where a spiral starts, and its center |
 
+A shape is refused if it's flat, or if later shapes cover all of it. For this, dots and the ends of
+lines and curls are truly round, and other edges are as the sheet draws them. A shape is accepted
+if, at the size that you drew it, a patch or rim of it at least 0.05 mm thick is left uncovered. A
+thinner sliver may go either way.
+
 **A cut** is repeated around its band, starting at the front and going to the right. A band with no
 cut is one field, and if it's at one tip, its motif sits on that tip.
 
@@ -112,3 +117,8 @@ made-up designs: six shapes of egg, every cut, and two lopsided motifs at severa
   edge or a picture's rim aren't looked at, and nor is the shading.
 - The hairline around an area has to stay beside it, a legend has just the paints that its pictures
   use, and new wax stands out on an egg that has had up to 20 colors.
+
+Which shapes are hidden is tested on made-up motifs, at widths from 0.1 to 399 mm and any direction
+and turn: shapes that are covered exactly, rims and holes of 0.05 mm, and heaps of dots and lines
+that are measured separately. A script gives refusals two seconds each, on motifs with 720 copies of
+a shape or with 800 shapes.

@@ -183,11 +183,7 @@ fn read_layer(take line: Line, palette: Palette) -> Layer {
   turn = if line.accept("turn") { line.measure(:angle) } else { 0.0 }
   times = if line.accept("times") { line.whole(max_repeats) } else { 1 }
   line.finish()
-  Layer {
-    name: shape.name,
-    color,
-    outlines: figure.repeated(Symmetry { is_mirrored, turn, times }),
-  }
+  Layer(shape.name, color, figure, Symmetry { is_mirrored, turn, times })
 }
 
 // band to N% [in N CUT]

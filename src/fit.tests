@@ -8,7 +8,7 @@ const hen = Egg(58.0, 44.0, 0.56)
 const spacing = Spacing { line_width: 1.0, gap: 0.5 }
 
 fn motif_of(figure: Figure, least: Scale) -> Motif {
-  layer = Layer { name: "", color: 1, outlines: figure.repeated(Symmetry {}) }
+  layer = Layer("", 1, figure, Symmetry {})
   Motif { name: "", least, layers: [layer] }
 }
 

@@ -1,6 +1,7 @@
 // Motifs as the decorator draws them: flat, in millimeters, with y pointing up.
 import math { pi, tau }
 import vectors { vec2 }
+import ./cover { Disc, Piece }
 import ./dyes { ColorId }
 import ./egg { Flat }
 
@@ -17,8 +18,15 @@ pub type Figure =
 // A figure is mirrored left to right, then turned, then repeated about the motif's origin.
 pub data Symmetry { is_mirrored: Bool = false, turn: F64 = 0.0, times: Int = 1 }
 
-// One figure with all its copies.
-pub data Layer { name: Text, color: ColorId, outlines: List<Outline> }
+// One figure with all its copies. The outlines are what's drawn. They cut corners off its dots and
+// round ends, which `discs` has as true circles.
+pub data Layer { name: Text, color: ColorId, outlines: List<Outline>, discs: List<Disc> }
+
+pub fn Layer.new(name: Str, color: ColorId, figure: Figure, symmetry: Symmetry) -> Layer {
+  discs = figure.discs().flat_map(disc => symmetry.copies([[disc.center]])
+    .map(moved => Disc { ..disc, center: moved[0] }))
+  Layer { name, color, outlines: figure.repeated(symmetry), discs }
+}
 
 // A size, as a percentage of the size that was drawn.
 pub type Scale = Int where 1 <= it <= 100
@@ -43,14 +51,16 @@ pub fn turned(point: Flat, degrees: F64) -> Flat { point.rotate(heading(-degrees
 
 fn heading(radians: F64) -> Flat { vec2(radians.cos(), radians.sin()) }
 
-pub fn Figure.repeated(self, symmetry: Symmetry) -> List<Outline> {
-  var unit = @outlines(), copies = List<Outline>()
-  if symmetry.is_mirrored {
+pub fn Figure.repeated(self, symmetry: Symmetry) -> List<Outline> { symmetry.copies(@outlines()) }
+
+fn Symmetry.copies(self, take unit: List<List<Flat>>) -> List<List<Flat>> {
+  var copies = List<List<Flat>>()
+  if @is_mirrored {
     unit += unit.map(outline => outline.map(point => vec2(-point.x, point.y)))
   }
 
-  for index in 0..symmetry.times {
-    degrees = symmetry.turn + 360.0 * F64(index) / F64(symmetry.times)
+  for index in 0..@times {
+    degrees = @turn + 360.0 * F64(index) / F64(@times)
     copies += unit.map(outline => outline.map(point => turned(point, degrees)))
   }
 
@@ -65,6 +75,23 @@ fn Figure.outlines(self) -> List<Outline> {
     :petal(base, tip, width) => [petal_side(base, tip, width) + petal_side(tip, base, width)]
     :curl(start, center, width) => [stroke(spiral(start, center), width)]
   }
+}
+
+fn Figure.discs(self) -> List<Disc> {
+  match self {
+    :polygon(_) | :petal(_, _, _) => []
+    :line(points, width) =>
+      List.filled_by(points.size - 1, at => round_ends(points[at..at + 2], width)).join([])
+    :dot(center, width) => [Disc { center, radius: width / 2.0 }]
+    :curl(start, center, width) => round_ends(spiral(start, center), width)
+  }
+}
+
+// A stroke that goes nowhere is drawn as nothing, so it has no ends.
+fn round_ends(path: [Flat], width: F64) -> List<Disc> {
+  ends = [path[0], path[path.size - 1]]
+  if (ends[1] - ends[0]).normalize() is none { return [] }
+  ends.map(center => Disc { center, radius: width / 2.0 })
 }
 
 // Traces a curve in equal steps from 0 to 1, including both.
@@ -119,50 +146,16 @@ pub fn subdivided(outline: [Flat], spacing: F64) -> Outline {
 // Finds a layer that has no area of its own, since it's flat or later layers cover all of it. Such
 // a layer could call for a bath that leaves no trace.
 pub fn Motif.find_hidden_layer(self) -> Size? {
-  for at in 0..@layers.size {
-    if not @shows(at) { return at }
+  pieces = @layers.flat_map(
+    layer => layer.discs.map(Piece.of_disc)
+      + layer.outlines.map(outline => Piece.of_outline(outline))
+  )
+  var start = 0
+  for at, layer in @layers {
+    end = start + layer.discs.size + layer.outlines.size
+    if not cover.shows(pieces[start..end], pieces[end..]) { return at }
+    start = end
   }
 
   none
-}
-
-// Whatever shows is bounded by edges, so it's enough to look on both sides of each. The layer's own
-// edges come first, since they nearly always settle it at once.
-fn Motif.shows(self, at: Size) -> Bool {
-  for step in 0..@layers.size {
-    for outline in @layers[(at + step) % @layers.size].outlines {
-      if probes_beside(outline).any(probe => @top_layer(probe) == at) { return true }
-    }
-  }
-
-  false
-}
-
-fn Motif.top_layer(self, point: Flat) -> Size? {
-  @layers.find_last_where(layer => layer.outlines.any(outline => encloses(outline, point)))
-}
-
-fn probes_beside(outline: [Flat]) -> List<Flat> {
-  points = subdivided(outline, 0.25)
-  var probes = List<Flat>()
-  for at, from in points {
-    to = points[(at + 1) % points.size]
-    aside = (to - from).normalize_or_zero().perpendicular().scale(0.001)
-    probes.extend([from.mix(to, 0.5) + aside, from.mix(to, 0.5) - aside])
-  }
-
-  probes
-}
-
-// Uses the nonzero winding rule, as SVG does.
-fn encloses(outline: [Flat], point: Flat) -> Bool {
-  var winding = 0
-  for at, from in outline {
-    to = outline[(at + 1) % outline.size]
-    side = (to - from).cross(point - from)
-    if from.y <= point.y < to.y and side > 0.0 { winding += 1 }
-    if to.y <= point.y < from.y and side < 0.0 { winding -= 1 }
-  }
-
-  winding != 0
 }

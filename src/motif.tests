@@ -1,12 +1,13 @@
+import ./model
+
 const origin: Flat = vec2(0.0, 0.0)
 
 fn paints(figure: Figure, x: F64, y: F64, symmetry: Symmetry = Symmetry {}) -> Bool {
-  figure.repeated(symmetry).any(outline => encloses(outline, vec2(x, y)))
+  figure.repeated(symmetry).any(outline => model.winding(outline, vec2(x, y)) != 0)
 }
 
 fn stack(figures: [Figure]) -> Motif {
-  layers =
-    figures.map(figure => Layer { name: "", color: 0, outlines: figure.repeated(Symmetry {}) })
+  layers = figures.map(figure => Layer("", 0, figure, Symmetry {}))
   Motif { name: "stack", least: 50, layers }
 }
 
