@@ -51,14 +51,14 @@ fn Bounds.meets(self, other: Bounds) -> Bool {
 
 pub fn shows(shape: [Piece], later: [Piece]) -> Bool {
   bounds = Bounds.of(shape.map(piece => piece.bounds.low) + shape.map(piece => piece.bounds.high))
-  covers = later.filter(piece => piece.bounds.meets(bounds))
+  var covers = later.filter(piece => piece.bounds.meets(bounds))
   rows =
     ((bounds.high.y - bounds.low.y) / row_spacing).ceil().to_int() else panic("lengths are finite")
 
   // Most shapes show plainly, and a few rows are enough to find that out.
   for stride in [256, 16, 1] {
     for step in 0..=rows / stride {
-      if has_bare_speck(shape, covers, bounds.low.y + row_spacing * F64(step * stride)) {
+      if has_bare_speck(shape, edit covers, bounds.low.y + row_spacing * F64(step * stride)) {
         return true
       }
     }
@@ -67,10 +67,10 @@ pub fn shows(shape: [Piece], later: [Piece]) -> Bool {
   false
 }
 
-fn has_bare_speck(shape: [Piece], covers: [Piece], y: F64) -> Bool {
-  bottoms = left_bare(spans_of(shape, y), covers, y)
+fn has_bare_speck(shape: [Piece], edit covers: [Piece], y: F64) -> Bool {
+  bottoms = left_bare(spans_of(shape, y), edit covers, y)
   if bottoms.is_empty() { return false }
-  tops = left_bare(spans_of(shape, y + speck), covers, y + speck)
+  tops = left_bare(spans_of(shape, y + speck), edit covers, y + speck)
   bottoms.any(
     bottom => tops.any(top => min(bottom.right, top.right) - max(bottom.left, top.left) >= speck)
   )
@@ -94,10 +94,14 @@ fn spans_of(shape: [Piece], y: F64) -> List<Span> {
 }
 
 // Takes the covers out of the spans, and drops the scraps that are too short to matter.
-fn left_bare(take spans: List<Span>, covers: [Piece], y: F64) -> List<Span> {
-  for cover in covers {
-    if spans.is_empty() { break }
-    cover.each_span(y, covered => cut_out(edit spans, covered))
+fn left_bare(take spans: List<Span>, edit covers: [Piece], y: F64) -> List<Span> {
+  for at in 0..covers.size {
+    covers[at].each_span(y, covered => cut_out(edit spans, covered))
+    if spans.is_empty() {
+      // What finishes one row is likely to finish the next, so it's moved to the front.
+      covers[..at + 1].rotate_left(at)
+      break
+    }
   }
 
   spans

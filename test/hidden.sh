@@ -43,3 +43,5 @@ refuse 1 "$longest" "$(copies 800 "$longest")"
 refuse 1 'dot red 0,0 width 400' "$(copies 800 'line white 0,-400 1,400 width 1')" "$longest"
 refuse 801 "$(seq -f 'line white 0,0 0,10 width 0.1 turn %g' 0.45 0.45 360.1)" \
   'dot red 0,0 width 1' 'dot white 0,0 width 19.8'
+refuse 801 "$(seq -f 'line white 0,0 0,199 width 0.1 turn %g' 0.45 0.45 360.1)" \
+  'dot red 0,0 width 1' 'dot white 0,0 width 397.8'
