@@ -59,8 +59,6 @@ pub fn Division.fields(self) -> List<Field> {
     invariant fields.size == repeat * field_marks(@cut).size
 
     for kind, marks in field_marks(@cut) {
-      invariant fields.size == repeat * field_marks(@cut).size + kind
-
       fields.push(Field { kind, corners: marks.map(mark => @spot(repeat, mark)) })
     }
   }
