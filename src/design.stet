@@ -255,8 +255,9 @@ fn Band.read_setting(edit self, take line: Line, palette: Palette, motifs: [Moti
   entries = max(@grounds.size, max(@motifs.size, @turns.size))
   count = @division.field_count()
   if entries > count {
+    noun = if count == 1 { "field" } else { "fields" }
     fail line.mistake(
-      "'{line.keyword}' has {entries} entries, but this band has only {count.with_noun("field")}"
+      "'{line.keyword}' has {entries} entries, but this band has only {count} {noun}"
     )
   }
 }

@@ -68,3 +68,10 @@ test "the slimmest egg is a third as wide as it's long, at every size" {
     }
   }
 }
+
+test "the band with the most fields takes an entry for each, and no more" {
+  stars = "band to 25% in 360 stars\nturns {"0 ".repeat(2880)}"
+  expect complaint("band to 25%", stars) == "none"
+  expect complaint("band to 25%", stars + "0")
+    == "8: 'turns' has 2881 entries, but this band has only 2880 fields"
+}
