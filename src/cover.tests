@@ -171,3 +171,7 @@ test "the bottom of a heap of dots and lines is judged as measuring it would" (s
   if room >= limit / 2.0 { expect not is_refused }
   if room < -0.04 { expect is_refused }
 }
+
+test "a crack where a fat curl's outline crosses itself doesn't make a shape show" {
+  expect refused(["petal red -1,2 1,0 width 2 times 3", "curl red -1,2 0,0 width 2"]) == 0
+}
