@@ -5,10 +5,11 @@ None.
 
 ## Rules that always hold
 1. Each bath covers the color before it, by my table, starting from the bare shell.
-2. I wax each area exactly once, while the egg has that area's color. I never wax one that takes
-   the final dye.
+2. I wax each area exactly once, while the egg has that area's color or straight after I dab it. I
+   never wax one that takes the final dye.
 3. When the wax comes off, every area has the color that I chose.
-4. I'm told that no order works only when none does, and the colors named are really at fault.
+4. However many dyes I have, I'm told that no order works only when none does, dabs included, and
+   the colors named are really at fault.
 5. A motif never touches a dividing line or another motif.
 6. A motif is never larger than I drew it or smaller than I allow, and I'm told of each one that's
    shrunk or dropped.
@@ -17,13 +18,28 @@ None.
    least one field. A list with more entries than the band has fields is refused.
 9. A shape that later ones wholly cover never costs me a bath, and is never the reason that no order
    works.
+10. A dab goes only on bare shapes of its own color, while the egg has a color that it covers.
+11. Each dabbed area is dabbed once and waxed once, before any further bath, and ends in my color.
 
 ## Other rules
-- The order has the fewest baths, and a tie goes to the dye that's listed first. With more than 14
-  dyes it may have more baths than it needs.
-- An order may use a dye twice, or pass through one that no area keeps.
+- The order has the fewest baths, then the fewest dabbed dyes, and a tie goes to the dye that's
+  listed first. With more than 14 dyes it may have more baths or dabs than it needs.
+- An order may use a dye twice, or pass through one that no area keeps, even one on the `dab` line.
+  It may have a bath just to give a dab something to go on.
+- Only a dye on the `dab` line is dabbed, and never if it's in the order, or if a ground or the
+  dividing lines have it on the egg.
+- A dab goes on at the last point in the order where the egg has a color that it covers. That may be
+  the bare shell, or after the final bath. It never goes on another dab, and the next bath needn't
+  cover it.
+- At a color that has dabs, I wax first, and then dab each dye in the order of the `dye` lines. Each
+  of those is a numbered step, with its own row on the sheet.
+- A dab's row marks its areas as new wax. They're bare before it, and show their dye after it. New
+  wax stands out from every color that the egg has had, and every dye that's been dabbed so far.
+- When no order works, I'm told each color and each pair that dabbing can't save. If there are none,
+  I'm told one group that can't be had together, though it could without any one member.
 - A color that the egg has twice is waxed the first time.
-- A color that only dropped motifs have needs no bath. An egg that's all shell color needs no wax.
+- A color that only dropped motifs have needs no bath and no dab. An egg that's all shell color
+  needs no wax.
 - A band with no `ground` keeps the shell's color.
 - A turn that falls on a field with no motif counts as dealt.
 - The shell's color can't be a bath. To bleach, list the bleach as a dye.
