@@ -7,11 +7,26 @@ pub type ColorId = Size
 // The color of the egg before any bath.
 pub const shell: ColorId = 0
 
-// `pairs` holds (dye, the color that it can cover). The colors are those in `0..size`.
-pub data Table { size: Size, pairs: Set<(ColorId, ColorId)> }
+// `pairs` holds (dye, the color that it can cover). The colors are those in `0..size`, and
+// `dabbable` has those that may be dabbed on in place of a bath.
+pub data Table { size: Size, pairs: Set<(ColorId, ColorId)>, dabbable: Set<ColorId> = Set() }
 
 pub fn Table.covers(self, dye: ColorId, under: ColorId) -> Bool {
   dye < @size and under < @size and @pairs.has((dye, under))
+}
+
+// Whether an area can be given this color while the whole egg is `egg`, by wax alone or by a dab.
+pub fn Table.gives(self, egg: ColorId, color: ColorId) -> Bool {
+  egg == color or (@dabbable.has(color) and @covers(color, egg))
+}
+
+// Whether an area can end up this color on an egg that takes these. Like `allows`, this reads the
+// table for itself.
+pub spec fn Table.yields(self, colors: [ColorId], color: ColorId) -> Bool {
+  any egg in colors {
+    egg == color
+      or (@dabbable.has(color) and color < @size and egg < @size and @pairs.has((color, egg)))
+  }
 }
 
 // Whether an egg can take these colors, one after another. This mustn't call `covers`, or a slip
