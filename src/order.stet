@@ -1,11 +1,14 @@
 // Finds an order of baths that gives the egg each wanted color in turn, or says why there's none.
-// An order lists every color that the egg has, so it begins with the shell's.
+// An order lists every color that the egg has, so it begins with the shell's. A dabbable color
+// needn't be in it, so long as it covers one that is.
+import ./bases
 import ./dyes { ColorId, Routes, Table, later_color_has_route, shell }
 import ./shortcut
 
 pub type Conflict =
   | unreachable(ColorId)     // No baths lead from the shell to this color.
   | clash(ColorId, ColorId)  // Neither color can come at any time after the other.
+  | group(List<ColorId>)     // These can't be had together, though they could without any one.
 
 pub data NoOrder { conflicts: List<Conflict> }
 
@@ -13,7 +16,7 @@ pub spec fn is_order(dyes: Table, wanted: [ColorId], order: [ColorId]) -> Bool {
   order.size > 0
     and order[0] == shell
     and dyes.allows(order)
-    and every color in wanted { order.has(color) }
+    and every color in wanted { dyes.yields(order, color) }
 }
 
 // The conflict names wanted colors, and no order would work even if they were the only ones.
@@ -24,6 +27,8 @@ pub spec fn is_real(dyes: Table, wanted: [ColorId], conflict: Conflict) -> Bool 
     :clash(one, other) => wanted.has(one)
       and wanted.has(other)
       and every order: List<ColorId> { not is_order(dyes, [one, other], order) }
+    :group(colors) => (every color in colors { wanted.has(color) })
+      and every order: List<ColorId> { not is_order(dyes, colors, order) }
   }
 }
 
@@ -37,11 +42,13 @@ pub fn find(dyes: Table, wanted: [ColorId]) -> List<ColorId> {
   atlas = atlas_of(dyes)
   found = conflicts_among(dyes, atlas, wanted)
   if not found.is_empty() { fail NoOrder { conflicts: found } }
+  stops = stops_for(dyes, atlas, wanted)
+    else fail NoOrder { conflicts: [:group(group_at_fault(dyes, atlas, wanted))] }
   if shortcut.fewest_baths(dyes, wanted) is some(short) and works(dyes, wanted, short) {
     return short
   }
 
-  join_routes(dyes, atlas, line_up(dyes, atlas, wanted))
+  join_routes(dyes, atlas, line_up(dyes, atlas, stops))
 }
 
 fn works(dyes: Table, wanted: [ColorId], order: [ColorId]) -> Bool {
@@ -52,7 +59,7 @@ fn works(dyes: Table, wanted: [ColorId], order: [ColorId]) -> Bool {
     if not dyes.covers(order[at], order[at - 1]) { return false }
   }
 
-  wanted.all(color => order.has(color))
+  wanted.all(color => order.any(egg => dyes.gives(egg, color)))
 }
 
 // An atlas holds the routes from every color.
@@ -83,40 +90,72 @@ fn atlas_of(dyes: Table) -> List<Routes> {
   atlas
 }
 
+// Finds the single colors and the pairs that no order gives.
 fn conflicts_among(dyes: Table, atlas: [Routes], wanted: [ColorId]) -> List<Conflict> {
   proved require is_atlas(dyes, atlas), every color in wanted { color < dyes.size }
   claim every conflict in result { is_real(dyes, wanted, conflict) }
-  claim if result.is_empty() { are_compatible(atlas, wanted) }
 
   var found = List<Conflict>()
   for at, one in wanted {
-    invariant if found.is_empty() { are_compatible(atlas, wanted[..at]) }
-
+    // A dab can't save this one. If it had a color to go on, it could be a bath after that color.
     if atlas[shell][one] is none {
       proof no_order_reaches(dyes, atlas, one)
       found.push(:unreachable(one))
       continue
     }
 
-    for earlier in 0..at {
-      invariant if found.is_empty() {
-        are_compatible(atlas, wanted[..at]) and every color in wanted[..earlier] {
-          leads(atlas, one, color) or leads(atlas, color, one)
-        }
-      }
-
+    for other in wanted[..at] {
       // A color that can't be reached at all has been named already.
-      other = wanted[earlier]
       if atlas[shell][other] is not none
-          and atlas[one][other] is none
-          and atlas[other][one] is none {
-        proof no_order_has_both(dyes, atlas, other, one)
+          and not goes_with(atlas, one, [other])
+          and stops_for(dyes, atlas, [other, one]) is none {
         found.push(:clash(other, one))
       }
     }
   }
 
   found
+}
+
+// Whether a bath of this color can be reached, and can come before or after each of the others.
+fn goes_with(atlas: [Routes], color: ColorId, others: [ColorId]) -> Bool {
+  atlas[shell][color] is not none
+    and others.all(other => atlas[color][other] is not none or atlas[other][color] is not none)
+}
+
+// Chooses colors for an order to pass through: those that need a bath, and a base for each of the
+// rest.
+fn stops_for(dyes: Table, atlas: [Routes], wanted: [ColorId]) -> List<ColorId>? {
+  proved require is_atlas(dyes, atlas), every color in wanted { color < dyes.size }
+  claim match result {
+    some(stops) => are_compatible(atlas, stops) and bases.yields_all(dyes, stops, wanted)
+    none => every order: List<ColorId> { not is_order(dyes, wanted, order) }
+  }
+
+  baths = wanted.filter(color => not dyes.dabbable.has(color))
+  if not baths.all(color => goes_with(atlas, color, baths)) { return none }
+
+  dabs = wanted.filter(color => not baths.any(egg => dyes.gives(egg, color)))
+  usable = List<ColorId>
+    .filled_by(dyes.size, color => color)
+    .filter(color => goes_with(atlas, color, baths))
+  walk = try bases.find(dyes, usable, dabs)
+  baths + walk.filter(egg => dabs.any(dab => dyes.gives(egg, dab)))
+}
+
+// Leaves out each color in turn, and takes it back only if the others could then be had.
+fn group_at_fault(dyes: Table, atlas: [Routes], wanted: [ColorId]) -> List<ColorId> {
+  proved require is_atlas(dyes, atlas), every color in wanted { color < dyes.size }
+  proved require every order: List<ColorId> { not is_order(dyes, wanted, order) }
+  claim is_real(dyes, wanted, :group(result))
+
+  var group = copy wanted
+  for color in wanted {
+    others = group.filter(other => other != color)
+    if stops_for(dyes, atlas, others) is none { group = others }
+  }
+
+  group
 }
 
 proof fn order_follows_routes(
@@ -144,14 +183,6 @@ proof fn no_order_reaches(dyes: Table, atlas: [Routes], color: ColorId) {
   require is_atlas(dyes, atlas), color < dyes.size, not leads(atlas, shell, color)
   claim every order: List<ColorId> { not is_order(dyes, [color], order) } by {
     order_follows_routes(dyes, atlas, order, shell, color)
-  }
-}
-
-proof fn no_order_has_both(dyes: Table, atlas: [Routes], one: ColorId, other: ColorId) {
-  require is_atlas(dyes, atlas), one < dyes.size, other < dyes.size
-  require not leads(atlas, one, other), not leads(atlas, other, one)
-  claim every order: List<ColorId> { not is_order(dyes, [one, other], order) } by {
-    order_follows_routes(dyes, atlas, order, one, other)
   }
 }
 
@@ -186,11 +217,12 @@ fn line_up(dyes: Table, atlas: [Routes], wanted: [ColorId]) -> List<ColorId> {
 
 fn join_routes(dyes: Table, atlas: [Routes], stops: [ColorId]) -> List<ColorId> {
   proved require is_atlas(dyes, atlas), is_lined_up(atlas, stops)
-  claim is_order(dyes, stops, result)
+  claim is_order(dyes, [], result), every stop in stops { result.has(stop) }
 
   var order: List<ColorId> = [shell]
   for at in 1..stops.size {
-    invariant is_order(dyes, stops[..at], order) and order[order.size - 1] == stops[at - 1]
+    invariant is_order(dyes, [], order) and order[order.size - 1] == stops[at - 1]
+    invariant every stop in stops[..at] { order.has(stop) }
 
     route = atlas[stops[at - 1]][stops[at]] else panic("each stop leads to the next")
     order.extend(route[1..])

@@ -52,7 +52,12 @@ pub fn conflicts(found: [Conflict], palette: Palette) -> Text {
     :unreachable(color) => "no baths lead from the bare shell to {palette.name(color)}"
     :clash(one, other) =>
       "neither {palette.name(one)} nor {palette.name(other)} can come after the other"
+    :group(colors) => "no order gives all of {in_words(colors.map(color => palette.name(color)))}"
   })
 
   "no dye order works: {reasons.join("; ")}"
+}
+
+fn in_words(names: [Str]) -> Text {
+  "{names[..names.size - 1].join(", ")} and {names[names.size - 1]}"
 }
