@@ -2,11 +2,12 @@
 import ./dyes { ColorId, Table }
 import ./layout { Area, are_told_apart }
 import ./order { NoOrder, is_order, is_real }
-import ./wax { Coat }
+import ./wax { Coat, Step }
 
 pub type Plan {
   pub readonly areas: List<Area>,
   pub readonly colors: List<ColorId>,  // the shell's, and then each bath's
+  pub readonly steps: List<Step>,
 }
   claim @colors.size > 0 and every area in @areas { @colors.has(area.color) }
   claim are_told_apart(@areas)
@@ -31,7 +32,7 @@ pub fn Plan.new(dyes: Table, take areas: List<Area>) -> Plan {
   }
 
   colors = order.find(dyes, colors_of(areas))
-  Plan { areas, colors }
+  Plan { areas, colors, steps: wax.steps_for(colors) }
 }
 
 fn colors_of(areas: [Area]) -> List<ColorId> {
@@ -44,17 +45,22 @@ fn colors_of(areas: [Area]) -> List<ColorId> {
   colors
 }
 
-pub fn Plan.bath_count(self) -> Size { @colors.size - 1 }
+// The position of the step that melts the wax off.
+pub fn Plan.last_step(self) -> Size { @steps.size - 1 }
 
-pub fn Plan.coat(self, area: Area, stage: Int) -> Coat { wax.coat(@colors, area.color, stage) }
+pub fn Plan.egg_color(self, now: Size) -> ColorId { @colors[@steps[now].stage] }
 
-// The positions of the areas to wax before the bath that ends this stage.
-pub fn Plan.to_wax(self, stage: Size) -> List<Size> {
-  require stage < @bath_count()
-  claim every at in 0..@areas.size { result.has(at) == (@coat(@areas[at], stage) == :wax_now) }
+pub fn Plan.bath_after(self, now: Size) -> ColorId? { wax.bath_after(@colors, @steps, now) }
+
+pub fn Plan.coat(self, area: Area, now: Int) -> Coat { wax.coat(@steps, area.color, now) }
+
+// The positions of the areas to wax in this step.
+pub fn Plan.to_wax(self, now: Size) -> List<Size> {
+  require now < @last_step()
+  claim every at in 0..@areas.size { result.has(at) == (@coat(@areas[at], now) == :wax_now) }
 
   // Wax never seals in the wrong color.
-  claim every at in result { at < @areas.size and @areas[at].color == @colors[stage] }
+  claim every at in result { at < @areas.size and @areas[at].color == @egg_color(now) }
 
   // No name is listed twice.
   claim every late in 0..result.size {
@@ -63,23 +69,25 @@ pub fn Plan.to_wax(self, stage: Size) -> List<Size> {
 
   var found = List<Size>()
   for at, area in @areas {
-    if @coat(area, stage) is :wax_now { found.push(at) }
+    if @coat(area, now) is :wax_now { found.push(at) }
   }
 
   found
 }
 
 // This goes by the lists that the decorator is given, and not by the rule that they're made from.
-pub proof fn is_listed_once_in_its_own_color(plan: Plan, at: Size, stage: Size) {
-  require at < plan.areas.size, stage < plan.colors.size - 1
-  claim plan.to_wax(stage).count(listed => listed == at) == Int(
-    plan.colors.last() != plan.areas[at].color and plan.colors.find(plan.areas[at].color) == stage
+pub proof fn is_listed_once_in_its_own_color(plan: Plan, at: Size, now: Size) {
+  require at < plan.areas.size, now < plan.steps.size - 1
+
+  spec color = plan.areas[at].color
+  claim plan.to_wax(now).count(listed => listed == at) == Int(
+    plan.colors.last() != color and plan.steps.find_where(step => step.color == color) == now
   )
 }
 
 pub proof fn is_listed_unless_it_takes_the_final_dye(plan: Plan, at: Size) {
   require at < plan.areas.size, plan.colors.last() != plan.areas[at].color
-  claim plan.colors.find(plan.areas[at].color) is some(stage)
-    and stage < plan.bath_count()
-    and plan.to_wax(stage).has(at)
+  claim plan.steps.find_where(step => step.color == plan.areas[at].color) is some(now)
+    and now < plan.last_step()
+    and plan.to_wax(now).has(at)
 }

@@ -6,32 +6,41 @@ import ./plan { Plan }
 
 pub fn instructions(plan: Plan, palette: Palette) -> Text {
   var text = "Dye order: {plan.colors.map(color => palette.name(color)).join(" > ")}\n\n"
-  for stage in 0..plan.bath_count() {
-    text.add("{step(plan, palette, stage)}\n{wax_list(plan, stage)}")
+  for now in 0..plan.last_step() {
+    text.add("{step(plan, palette, now)}\n{wax_list(plan, now)}")
   }
 
-  text + "{step(plan, palette, plan.bath_count())}\n"
+  text + "{step(plan, palette, plan.last_step())}\n"
 }
 
-fn wax_list(plan: Plan, stage: Size) -> Text {
-  require stage < plan.bath_count()
-  claim result.bytes == plan.to_wax(stage).flat_map(at => "   - {plan.areas[at].name}\n".bytes)
+fn wax_list(plan: Plan, now: Size) -> Text {
+  require now < plan.last_step()
+  claim result.bytes == plan.to_wax(now).flat_map(at => "   - {plan.areas[at].name}\n".bytes)
 
   var text = ""
-  for at in plan.to_wax(stage) { text.add("   - {plan.areas[at].name}\n") }
+  for at in plan.to_wax(now) { text.add("   - {plan.areas[at].name}\n") }
   text
 }
 
-// The stage after the last bath is the finished egg.
-pub fn step(plan: Plan, palette: Palette, stage: Size) -> Text {
-  (number, now) = (stage + 1, palette.name(plan.colors[stage]))
-  if plan.bath_count() == 0 { return "The egg stays {now}, so it needs no wax and no dye." }
-  if stage == plan.bath_count() {
-    return "{number}. Melt the wax off. Whatever was left bare is {now}."
+// The heading of the step at position `now`.
+pub fn step(plan: Plan, palette: Palette, now: Size) -> Text {
+  (number, color) = (now + 1, palette.name(plan.steps[now].color))
+  if plan.last_step() == 0 {
+    return "The egg stays {color}, so it needs no wax and no dye."
   }
 
-  waxing = if plan.to_wax(stage).is_empty() { "Add no wax" } else { "Wax what stays {now}" }
-  "{number}. {waxing}, then dye the egg {palette.name(plan.colors[stage + 1])}."
+  if now == plan.last_step() {
+    return "{number}. Melt the wax off. Whatever was left bare is {color}."
+  }
+
+  waxing = if plan.to_wax(now).is_empty() { "Add no wax" } else { "Wax what stays {color}" }
+  bath = if plan.bath_after(now) is some(dye) {
+    ", then dye the egg {palette.name(dye)}"
+  } else {
+    ""
+  }
+
+  "{number}. {waxing}{bath}."
 }
 
 pub fn crowding(crowded: Map<Crowding, Int>) -> Text {

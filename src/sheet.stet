@@ -1,4 +1,4 @@
-// Draws the plan as one SVG sheet, with a row of views for each bath and one for the finished egg.
+// Draws the plan as one SVG sheet, with a row of views for each step. The last is the finished egg.
 // Each area's outline is written once for each view, and the rows only say how to paint it.
 import colors { Color, rgb }
 import markup
@@ -20,10 +20,10 @@ const title_height = 70
 
 pub fn draw(design: Design, plan: Plan) -> Text {
   width = 2 * margin + View.all.size * column_width
-  height = title_height + plan.colors.size * row_height
+  height = title_height + plan.steps.size * row_height
   title = "Waxing plan for an egg of {design.egg.length} by {design.egg.width} mm"
   shapes = View.all.map(view => shapes_in(design, plan, view))
-  rows = List.filled_by(plan.colors.size, stage => row(design, plan, stage))
+  rows = List.filled_by(plan.steps.size, now => row(design, plan, now))
   sheet: Html = """
     <svg xmlns="http://www.w3.org/2000/svg" width="{width}" height="{height}" viewBox="0 0 {width} {height}" font-family="Georgia, serif" font-size="15" fill="#33291f">
     <title>{title}</title>
@@ -82,33 +82,33 @@ fn subpath(egg: Egg, outline: [Flat]) -> Text {
   "M{points.join(" ")}Z"
 }
 
-fn row(design: Design, plan: Plan, stage: Size) -> Html {
+fn row(design: Design, plan: Plan, now: Size) -> Html {
   var views = List<Html>()
   for column, view in View.all {
     x = margin + column * column_width + column_width / 2
     views.push(
-      "<g transform='translate({x} {80 + egg_length / 2})'>\n{picture(design, plan, stage, view)}</g>\n"
+      "<g transform='translate({x} {80 + egg_length / 2})'>\n{picture(design, plan, now, view)}</g>\n"
     )
   }
 
   """
-    <g id="stage-{stage + 1}" transform="translate(0 {title_height + stage * row_height})">
+    <g id="stage-{now + 1}" transform="translate(0 {title_height + now * row_height})">
     <path d="M{margin},0 h{View.all.size * column_width}" stroke="#d8cfc0"/>
-    <text x="{margin}" y="32" font-size="20">{report.step(plan, design.palette, stage)}</text>
-    {legend(design, plan, stage)}{views}</g>
+    <text x="{margin}" y="32" font-size="20">{report.step(plan, design.palette, now)}</text>
+    {legend(design, plan, now)}{views}</g>
 
     """
 }
 
-fn picture(design: Design, plan: Plan, stage: Size, view: View) -> Html {
+fn picture(design: Design, plan: Plan, now: Size, view: View) -> Html {
   var layers = List<Html>()
   for at, area in plan.areas {
     // The thin stroke closes the cracks that a renderer leaves between neighbors.
-    paint = "{paint_of(design, plan, area, stage)}"
+    paint = "{paint_of(design, plan, area, now)}"
     layers.push("<use href='#{view}-{at}' fill='{paint}' stroke='{paint}'/>\n")
   }
 
-  if pencil_color(design, plan, stage) is some(pencil) {
+  if pencil_color(design, plan, now) is some(pencil) {
     layers.push("<use href='#{view}-pencil' fill='{pencil}'/>\n")
   }
 
@@ -123,24 +123,24 @@ fn picture(design: Design, plan: Plan, stage: Size, view: View) -> Html {
 
 // An area that's under wax shows the color that it was sealed in, and a bare one shows the last
 // bath.
-fn paint_of(design: Design, plan: Plan, area: Area, stage: Size) -> Color {
-  match plan.coat(area, stage) {
-    :bare => egg_color(design, plan, stage)
-    :wax_now => wax_color(design, plan, stage)
+fn paint_of(design: Design, plan: Plan, area: Area, now: Size) -> Color {
+  match plan.coat(area, now) {
+    :bare => egg_color(design, plan, now)
+    :wax_now => wax_color(design, plan, now)
     :waxed_earlier => design.palette.swatches[area.color].color
   }
 }
 
-fn egg_color(design: Design, plan: Plan, stage: Size) -> Color {
-  design.palette.swatches[plan.colors[stage]].color
+fn egg_color(design: Design, plan: Plan, now: Size) -> Color {
+  design.palette.swatches[plan.egg_color(now)].color
 }
 
 const soot = rgb(43, 29, 18)
 const markers = [rgb(0, 229, 255), rgb(255, 0, 204), rgb(118, 255, 3), rgb(41, 41, 255)]
 
 // New wax is drawn dark, as it comes from the stylus, unless the egg already has a color like that.
-fn wax_color(design: Design, plan: Plan, stage: Size) -> Color {
-  on_egg = List.filled_by(stage + 1, earlier => egg_color(design, plan, earlier))
+fn wax_color(design: Design, plan: Plan, now: Size) -> Color {
+  on_egg = List.filled_by(now + 1, earlier => egg_color(design, plan, earlier))
   if contrast(soot, on_egg) > 0.25 { return soot }
   marker = markers.max_by(each => contrast(each, on_egg)) else panic("there are markers")
   if contrast(marker, on_egg) > 0.15 { marker } else { least_like(on_egg + pencils) }
@@ -155,10 +155,10 @@ fn least_like(taken: [Color]) -> Color {
 const pencils = [rgb(100, 100, 110), rgb(200, 200, 210)]
 
 // Until the dividing lines are waxed, the decorator needs to see where they'll go.
-fn pencil_color(design: Design, plan: Plan, stage: Size) -> Color? {
-  if stage == plan.bath_count() or not design.has_lines() { return none }
-  if wax.coat(plan.colors, design.line_color, stage) is not :bare { return none }
-  pencils.max_by(pencil => contrast(pencil, [egg_color(design, plan, stage)]))
+fn pencil_color(design: Design, plan: Plan, now: Size) -> Color? {
+  if now == plan.last_step() or not design.has_lines() { return none }
+  if wax.coat(plan.steps, design.line_color, now) is not :bare { return none }
+  pencils.max_by(pencil => contrast(pencil, [egg_color(design, plan, now)]))
 }
 
 // The distance in Oklab to the nearest of the others. Black is 1 away from white.
@@ -173,21 +173,21 @@ fn contrast(color: Color, others: [Color]) -> F64 {
   least
 }
 
-fn legend(design: Design, plan: Plan, stage: Size) -> List<Html> {
-  if stage == plan.bath_count() { return [] }
+fn legend(design: Design, plan: Plan, now: Size) -> List<Html> {
+  if now == plan.last_step() { return [] }
 
   var keys = List<Html>()
-  if not plan.to_wax(stage).is_empty() {
-    keys.push(key(0, "wax now", [wax_color(design, plan, stage)]))
+  if not plan.to_wax(now).is_empty() {
+    keys.push(key(0, "wax now", [wax_color(design, plan, now)]))
   }
 
-  keys.push(key(keys.size, "leave bare", [egg_color(design, plan, stage)]))
-  if pencil_color(design, plan, stage) is some(pencil) {
+  keys.push(key(keys.size, "leave bare", [egg_color(design, plan, now)]))
+  if pencil_color(design, plan, now) is some(pencil) {
     keys.push(key(keys.size, "pencil only", [pencil]))
   }
 
   var sealed = List<Color>()
-  for earlier in 0..stage {
+  for earlier in 0..now {
     if not plan.to_wax(earlier).is_empty() { sealed.push(egg_color(design, plan, earlier)) }
   }
 

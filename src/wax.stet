@@ -1,55 +1,67 @@
-// Decides when each area is waxed. At stage n the egg has the color `order[n]`. The decorator adds
-// that stage's wax, and then dips the egg in `order[n + 1]`.
+// Decides when each area is waxed. At stage n the egg has the color `order[n]`. The decorator does
+// that stage's steps, and then dips the egg in `order[n + 1]`.
 import ./dyes { ColorId }
+
+// One of the plan's numbered steps, which waxes the areas of `color`. The last one only melts the
+// wax off, and has the final dye's color.
+pub data Step { stage: Size, color: ColorId }
+
+pub fn steps_for(order: [ColorId]) -> List<Step> {
+  List.filled_by(order.size, stage => Step { stage, color: order[stage] })
+}
+
+// The bath that ends the step at this position, if one does.
+pub fn bath_after(order: [ColorId], steps: [Step], now: Size) -> ColorId? {
+  next = try steps.get(now + 1)
+  if next.stage == steps[now].stage { none } else { order[next.stage] }
+}
 
 pub type Coat = bare | wax_now | waxed_earlier
 
-// What's on an area that should end up `color`, just before the bath that ends `stage`.
-pub fn coat(order: [ColorId], color: ColorId, stage: Int) -> Coat {
-  if order.last() == color { return :bare }
-  first = order.find(color) else return :bare
-  if stage < first { :bare } else if stage == first { :wax_now } else { :waxed_earlier }
+// What's on an area that should end up `color`, during the step at position `now`.
+pub fn coat(steps: [Step], color: ColorId, now: Int) -> Coat {
+  if steps.last()?.color == color { return :bare }
+  first = steps.find_where(step => step.color == color) else return :bare
+  if now < first { :bare } else if now == first { :wax_now } else { :waxed_earlier }
 }
 
-spec fn is_waxed_before(order: [ColorId], color: ColorId, stage: Int) -> Bool {
-  any earlier in 0..stage { coat(order, color, earlier) == :wax_now }
+spec fn is_waxed_before(steps: [Step], color: ColorId, now: Int) -> Bool {
+  any earlier in 0..now { coat(steps, color, earlier) == :wax_now }
 }
 
-// Acts the plan out: a bath colors an area unless wax has been put on it.
-spec fn color_after(order: [ColorId], color: ColorId, baths: Int) -> ColorId? {
-  if baths > 0 and is_waxed_before(order, color, baths) {
-    color_after(order, color, baths - 1)
-  } else {
-    order.get(baths)
+// Acts out the first `done` steps: a bath colors an area unless wax has been put on it.
+spec fn color_after(order: [ColorId], steps: [Step], color: ColorId, done: Size) -> ColorId? {
+  if done == 0 { return order.first() }
+  before = color_after(order, steps, color, done - 1)
+  if is_waxed_before(steps, color, done) { return before }
+  bath_after(order, steps, done - 1) else before
+}
+
+pub proof fn is_waxed_once_in_its_own_color(steps: List<Step>, color: ColorId) {
+  require steps.any(step => step.color == color), steps.last()?.color != color
+  claim any now in 0..steps.size - 1 {
+    steps[now].color == color
+      and every other in 0..steps.size { (coat(steps, color, other) == :wax_now) == (other == now) }
   }
 }
 
-pub proof fn is_waxed_once_in_its_own_color(order: List<ColorId>, color: ColorId) {
-  require order.has(color), order.last() != color
-  claim any stage in 0..order.size - 1 {
-    order[stage] == color and every other in 0..order.size {
-      (coat(order, color, other) == :wax_now) == (other == stage)
-    }
-  }
+pub proof fn final_dye_is_never_waxed(steps: List<Step>, color: ColorId) {
+  require steps.last()?.color == color
+  claim every now in 0..steps.size { coat(steps, color, now) == :bare }
 }
 
-pub proof fn final_dye_is_never_waxed(order: List<ColorId>, color: ColorId) {
-  require order.last() == color
-  claim every stage in 0..order.size { coat(order, color, stage) == :bare }
-}
-
-pub proof fn wax_stays_on(order: List<ColorId>, color: ColorId, stage: Size) {
-  claim (coat(order, color, stage) == :waxed_earlier) == is_waxed_before(order, color, stage)
+pub proof fn wax_stays_on(steps: List<Step>, color: ColorId, now: Size) {
+  claim (coat(steps, color, now) == :waxed_earlier) == is_waxed_before(steps, color, now)
 }
 
 pub proof fn ends_in_its_own_color(order: List<ColorId>, color: ColorId) {
   require order.has(color)
-  claim color_after(order, color, order.size - 1) == color
+  claim color_after(order, steps_for(order), color, order.size) == color
 }
 
 test "a color that comes twice is waxed the first time" {
-  order: List<ColorId> = [0, 3, 2, 3, 4]
-  expect [0, 1, 2, 3].map(stage => coat(order, 3, stage))
+  steps = steps_for([0, 3, 2, 3, 4])
+  expect [0, 1, 2, 3].map(now => coat(steps, 3, now))
     == [:bare, :wax_now, :waxed_earlier, :waxed_earlier]
-  expect [0, 1, 2, 3].all(stage => coat(order, 4, stage) == :bare)
+  expect [0, 1, 2, 3].all(now => coat(steps, 4, now) == :bare)
 }
