@@ -39,7 +39,7 @@ pub fn Design.has_lines(self) -> Bool {
   @bands.size > 1 or @bands.any(band => band.division.cut is not :spaces)
 }
 
-type Heading = egg | shell | dye | lines | motif | band
+type Heading = egg | shell | dye | lines | motif | band | dab
 
 // A line that begins with a heading, and those that belong to it.
 data Block { heading: Heading, head: Line, body: List<Line> }
@@ -52,7 +52,8 @@ pub fn read(text: Str) -> Design {
   blocks = blocks_of(text)
   egg = read_egg(only(blocks, :egg))
   dye_lines = blocks.filter(block => block.heading is :dye).map(block => block.head)
-  palette = Palette.read(only(blocks, :shell), dye_lines)
+  var palette = Palette.read(only(blocks, :shell), dye_lines)
+  if at_most_one(blocks, :dab) is some(line) { palette.read_dabs(line) }
   (line_color, spacing) = read_lines(only(blocks, :lines), palette)
   bands = read_bands(blocks, egg, palette, read_motifs(blocks, palette))
   Design { egg, palette, line_color, spacing, bands }
@@ -78,16 +79,17 @@ fn none_of(choices: [Str], found: Str) -> Text {
 }
 
 fn only(blocks: [Block], heading: Heading) -> Line {
-  found = blocks.filter(block => block.heading == heading)
-  if found.is_empty() {
-    fail Mistake { line: none, message: "the design has no '{heading.name}' line" }
-  }
+  at_most_one(blocks, heading)
+    else fail Mistake { line: none, message: "the design has no '{heading.name}' line" }
+}
 
+fn at_most_one(blocks: [Block], heading: Heading) -> Line? {
+  found = blocks.filter(block => block.heading == heading)
   if found.size > 1 {
     fail found[1].head.mistake("there's already a line for '{heading.name}'")
   }
 
-  found[0].head
+  found.first()?.head
 }
 
 // egg LENGTH by WIDTH [widest N%]

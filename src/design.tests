@@ -75,3 +75,22 @@ test "the band with the most fields takes an entry for each, and no more" {
   expect complaint("band to 25%", stars + "0")
     == "8: 'turns' has 2881 entries, but this band has only 2880 fields"
 }
+
+test "a dab line can be anywhere that a dye line can, even before its dyes" {
+  next = each("egg 58", "dye red", "motif seed", "band to 25%", "band to 100%")
+  expect read(sample.replace(next, "dab red\n{next}")).palette.dyes.dabbable.keys() == [1]
+  expect read("{sample}\ndab red").palette.dyes.dabbable.keys() == [1]
+  expect read(sample).palette.dyes.dabbable.is_empty()
+}
+
+test "a dab line names one to six dyes, once each, and there's only one such line" {
+  six = "a b c d e f".words().map(name => "dye {name} #000 covers white\n").join("")
+  expect complaint("lines", "{six}dab a b c d e f\nlines") == "none"
+  expect complaint("lines", "{six}dab a b c d e f red\nlines")
+    == "10: at most 6 dyes can be dabbed, but this line has 7"
+  expect complaint("lines", "dab\nlines") == "4: expected a dye's name, but the line ends"
+  expect complaint("lines", "dab red pink\nlines") == "4: there's no color named 'pink'"
+  expect complaint("lines", "dab white\nlines") == "4: 'white' is the shell's color, and not a dye"
+  expect complaint("lines", "dab red red\nlines") == "4: 'red' is on this line twice"
+  expect complaint("lines", "dab red\ndab red\nlines") == "5: there's already a line for 'dab'"
+}

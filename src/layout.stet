@@ -10,7 +10,8 @@ import ./words { Mistake }
 
 // Patches that are waxed together, such as every copy of one petal in a band. A ground's regions
 // may share an edge, but never overlap.
-pub data Area { name: Text, color: ColorId, regions: List<Region>, is_ground: Bool = false }
+pub data Area { name: Text, color: ColorId, regions: List<Region>, kind: AreaKind }
+pub type AreaKind = ground | shape | lines
 
 // Copies of a motif that didn't fit as they were drawn. `scale` is none if they were dropped.
 pub data Crowding { band: Int, row: Int?, motif: Text, scale: Scale? }
@@ -43,7 +44,12 @@ pub fn lay_out(design: Design) -> Layout {
 
   lines = dividing_lines(design, design.spacing.line_width)
   if not lines.is_empty() {
-    layout.add(Area { name: "dividing lines", color: design.line_color, regions: lines })
+    layout.add(Area {
+      name: "dividing lines",
+      color: design.line_color,
+      regions: lines,
+      kind: :lines,
+    })
   }
 
   layout
@@ -99,7 +105,7 @@ fn Layout.add_grounds(edit self, design: Design, band: Band, number: Int) {
     color = band.grounds[index % band.grounds.size]
     name = "band {number}, {design.palette.name(color)} ground"
     patch = region.of_corners(design.egg, field.corners)
-    @add(Area { name, color, regions: [patch], is_ground: true })
+    @add(Area { name, color, regions: [patch], kind: :ground })
   }
 }
 
@@ -141,7 +147,8 @@ fn Layout.add_stamp(edit self, stamp: Stamp, motif: Motif, band: Int, row: Int?,
   for at, regions in stamp.layers {
     layer = motif.layers[at]
     name = "band {band}, {motif.name}, shape {at + 1} ({layer.name})"
-    @add(Area { name, color: layer.color, regions: regions.map(spots => shifted(spots, around)) })
+    placed = regions.map(spots => shifted(spots, around))
+    @add(Area { name, color: layer.color, regions: placed, kind: :shape })
   }
 }
 

@@ -170,7 +170,7 @@ test "a band isn't refused while each of its fields has some ground in view" {
     ("100", "band to 100%"),  // There are no lines at all.
   )
   wanted = design.read("{opening.replace("0.6", width)}\n{bands}")
-  expect lay_out(wanted).areas.count(area => area.is_ground) == wanted.bands.size
+  expect lay_out(wanted).areas.count(area => area.kind is :ground) == wanted.bands.size
 }
 
 // Whether each kind of field in each band has a spot that's `radius` from all the lines.

@@ -3,6 +3,8 @@ import colors { Color }
 import ./dyes { ColorId, Table }
 import ./words { Line }
 
+const max_dabs = 6
+
 pub data Swatch { name: Text, color: Color }
 pub data Palette { swatches: List<Swatch>, dyes: Table }
 
@@ -31,6 +33,23 @@ pub fn Palette.read(shell: Line, dye_lines: [Line]) -> Palette {
   }
 
   palette
+}
+
+// dab NAME...
+pub fn Palette.read_dabs(edit self, take line: Line) {
+  names = line.words("a dye's name")
+  if names.size > max_dabs {
+    fail line.mistake("at most {max_dabs} dyes can be dabbed, but this line has {names.size}")
+  }
+
+  for name in names {
+    dye = @find(name, line)
+    if dye == dyes.shell {
+      fail line.mistake("'{name}' is the shell's color, and not a dye")
+    }
+
+    if not @dyes.dabbable.add(dye) { fail line.mistake("'{name}' is on this line twice") }
+  }
 }
 
 fn read_swatch(edit line: Line) -> Swatch {

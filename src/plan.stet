@@ -1,4 +1,4 @@
-// A laid-out egg, with an order of baths that gives every one of its areas its color.
+// A laid-out egg, with an order of baths and the steps that give each of its areas its color.
 import ./dyes { ColorId, Table }
 import ./layout { Area, are_told_apart }
 import ./order { NoOrder, is_order, is_real }
@@ -9,7 +9,8 @@ pub type Plan {
   pub readonly colors: List<ColorId>,  // the shell's, and then each bath's
   pub readonly steps: List<Step>,
 }
-  claim @colors.size > 0 and every area in @areas { @colors.has(area.color) }
+  claim wax.follow(@colors, @steps)
+  claim every area in @areas { @steps.any(step => step.color == area.color) }
   claim are_told_apart(@areas)
 
 pub fn Plan.new(dyes: Table, take areas: List<Area>) -> Plan {
@@ -27,12 +28,29 @@ pub fn Plan.new(dyes: Table, take areas: List<Area>) -> Plan {
   }
 
   claim if fails NoOrder { conflicts } {
-    conflicts.size > 0
-      and every conflict in conflicts { is_real(dyes, colors_of(old areas), conflict) }
+    conflicts.size > 0 and every conflict in conflicts {
+      is_real(table_for(dyes, old areas), colors_of(old areas), conflict)
+    }
   }
 
-  colors = order.find(dyes, colors_of(areas))
-  Plan { areas, colors, steps: wax.steps_for(colors) }
+  wanted = colors_of(areas)
+  colors = order.find(table_for(dyes, areas), wanted)
+  Plan { areas, colors, steps: wax.steps_for(dyes, colors, wanted) }
+}
+
+// Only shapes are dabbed, so a color that any other area has needs its bath.
+fn table_for(dyes: Table, areas: [Area]) -> Table {
+  claim result.size == dyes.size and identical(result.pairs, dyes.pairs)
+  claim every dye: ColorId {
+    result.dabbable.has(dye)
+      == (dyes.dabbable.has(dye) and every area in areas {
+        if area.color == dye { area.kind == :shape }
+      })
+  }
+
+  dabbable =
+    dyes.dabbable.filter(dye => areas.all(area => area.color != dye or area.kind is :shape))
+  Table { ..dyes, dabbable }
 }
 
 fn colors_of(areas: [Area]) -> List<ColorId> {
@@ -50,6 +68,8 @@ pub fn Plan.last_step(self) -> Size { @steps.size - 1 }
 
 pub fn Plan.egg_color(self, now: Size) -> ColorId { @colors[@steps[now].stage] }
 
+pub fn Plan.is_dab(self, now: Size) -> Bool { @steps[now].color != @egg_color(now) }
+
 pub fn Plan.bath_after(self, now: Size) -> ColorId? { wax.bath_after(@colors, @steps, now) }
 
 pub fn Plan.coat(self, area: Area, now: Int) -> Coat { wax.coat(@steps, area.color, now) }
@@ -59,8 +79,8 @@ pub fn Plan.to_wax(self, now: Size) -> List<Size> {
   require now < @last_step()
   claim every at in 0..@areas.size { result.has(at) == (@coat(@areas[at], now) == :wax_now) }
 
-  // Wax never seals in the wrong color.
-  claim every at in result { at < @areas.size and @areas[at].color == @egg_color(now) }
+  // Wax never seals in the wrong color. A step's is the egg's, unless it dabs that color on.
+  claim every at in result { at < @areas.size and @areas[at].color == @steps[now].color }
 
   // No name is listed twice.
   claim every late in 0..result.size {

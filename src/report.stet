@@ -5,12 +5,24 @@ import ./palette { Palette }
 import ./plan { Plan }
 
 pub fn instructions(plan: Plan, palette: Palette) -> Text {
-  var text = "Dye order: {plan.colors.map(color => palette.name(color)).join(" > ")}\n\n"
+  var text = "Dye order: {plan.colors.map(color => palette.name(color)).join(" > ")}\n"
+  text.add("{dabs_line(plan, palette)}\n")
   for now in 0..plan.last_step() {
     text.add("{step(plan, palette, now)}\n{wax_list(plan, now)}")
   }
 
   text + "{step(plan, palette, plan.last_step())}\n"
+}
+
+fn dabs_line(plan: Plan, palette: Palette) -> Text {
+  var dabs = List<Text>()
+  for now, each in plan.steps {
+    if plan.is_dab(now) {
+      dabs.push("{palette.name(each.color)} on {palette.name(plan.egg_color(now))}")
+    }
+  }
+
+  if dabs.is_empty() { "" } else { "Dabs: {dabs.join(", ")}\n" }
 }
 
 fn wax_list(plan: Plan, now: Size) -> Text {
@@ -33,14 +45,16 @@ pub fn step(plan: Plan, palette: Palette, now: Size) -> Text {
     return "{number}. Melt the wax off. Whatever was left bare is {color}."
   }
 
-  waxing = if plan.to_wax(now).is_empty() { "Add no wax" } else { "Wax what stays {color}" }
-  bath = if plan.bath_after(now) is some(dye) {
-    ", then dye the egg {palette.name(dye)}"
+  work = if plan.is_dab(now) {
+    "Dab {color} on these and wax them"
+  } else if plan.to_wax(now).is_empty() {
+    "Add no wax"
   } else {
-    ""
+    "Wax what stays {color}"
   }
 
-  "{number}. {waxing}{bath}."
+  dye = plan.bath_after(now) else return "{number}. {work}."
+  "{number}. {work}, then dye the egg {palette.name(dye)}."
 }
 
 pub fn crowding(crowded: Map<Crowding, Int>) -> Text {

@@ -59,7 +59,7 @@ fn magnification(egg: Egg) -> F64 { F64(egg_length) / egg.length }
 
 // Within one path no seam shows between neighbors, but overlaps could cancel each other out.
 fn area_paths(egg: Egg, view: View, area: Area) -> List<Html> {
-  if not area.is_ground { return paths(egg, view, area.regions) }
+  if area.kind is not :ground { return paths(egg, view, area.regions) }
   [path(egg, area.regions.flat_map(patch => view.project(egg, patch)))]
 }
 

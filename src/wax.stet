@@ -1,13 +1,41 @@
-// Decides when each area is waxed. At stage n the egg has the color `order[n]`. The decorator does
-// that stage's steps, and then dips the egg in `order[n + 1]`.
-import ./dyes { ColorId }
+// Decides when each area is dabbed and waxed. At stage n the egg has the color `order[n]`. The
+// decorator does that stage's steps, and then dips the egg in `order[n + 1]`.
+import ./dyes { ColorId, Table }
 
-// One of the plan's numbered steps, which waxes the areas of `color`. The last one only melts the
-// wax off, and has the final dye's color.
+// One of the plan's numbered steps, which waxes the areas of `color`. If the egg has another color,
+// they're dabbed first. The last step only melts the wax off, and has the final dye's color.
 pub data Step { stage: Size, color: ColorId }
 
-pub fn steps_for(order: [ColorId]) -> List<Step> {
-  List.filled_by(order.size, stage => Step { stage, color: order[stage] })
+// The steps go through every stage in turn, and none dabs a dye that's in the order.
+pub spec fn follow(order: [ColorId], steps: [Step]) -> Bool {
+  steps.size > 0
+    and steps[0].stage == 0
+    and (every at in 1..steps.size { 0 <= steps[at].stage - steps[at - 1].stage <= 1 })
+    and (every step in steps {
+      step.stage < order.size and (step.color == order[step.stage] or not order.has(step.color))
+    })
+    and steps[steps.size - 1].stage == order.size - 1
+    and steps[steps.size - 1].color == order[order.size - 1]
+}
+
+// The dabs of one stage come in the order of `wanted`.
+pub fn steps_for(dyes: Table, order: [ColorId], wanted: [ColorId]) -> List<Step> {
+  require order.size > 0
+  claim follow(order, result)
+
+  last = order.size - 1
+  dabbed = wanted.filter(color => not order.has(color))
+  var steps = List<Step>()
+  for stage, egg in order {
+    dabs = dabbed.filter(dye => order.find_last_where(under => dyes.covers(dye, under)) == stage)
+
+    // A bath has to end some step, even if there's nothing else to do.
+    has_wax = wanted.has(egg) and order.find(egg) == stage and egg != order[last]
+    if has_wax or (dabs.is_empty() and stage < last) { steps.push(Step { stage, color: egg }) }
+    for dye in dabs { steps.push(Step { stage, color: dye }) }
+  }
+
+  steps + [Step { stage: last, color: order[last] }]
 }
 
 // The bath that ends the step at this position, if one does.
@@ -29,12 +57,19 @@ spec fn is_waxed_before(steps: [Step], color: ColorId, now: Int) -> Bool {
   any earlier in 0..now { coat(steps, color, earlier) == :wax_now }
 }
 
-// Acts out the first `done` steps: a bath colors an area unless wax has been put on it.
+// Acts out the first `done` steps. A step's dab colors the areas that it lists, and its bath colors
+// an area unless wax has been put on it.
 spec fn color_after(order: [ColorId], steps: [Step], color: ColorId, done: Size) -> ColorId? {
   if done == 0 { return order.first() }
+  step = try steps.get(done - 1)
   before = color_after(order, steps, color, done - 1)
+  if coat(steps, color, done - 1) == :wax_now and order.get(step.stage) != step.color {
+    return step.color
+  }
+
   if is_waxed_before(steps, color, done) { return before }
-  bath_after(order, steps, done - 1) else before
+  next = steps.get(done) else return before
+  if next.stage == step.stage { before } else { order.get(next.stage) }
 }
 
 pub proof fn is_waxed_once_in_its_own_color(steps: List<Step>, color: ColorId) {
@@ -54,14 +89,20 @@ pub proof fn wax_stays_on(steps: List<Step>, color: ColorId, now: Size) {
   claim (coat(steps, color, now) == :waxed_earlier) == is_waxed_before(steps, color, now)
 }
 
-pub proof fn ends_in_its_own_color(order: List<ColorId>, color: ColorId) {
-  require order.has(color)
-  claim color_after(order, steps_for(order), color, order.size) == color
+pub proof fn ends_in_its_own_color(order: List<ColorId>, steps: List<Step>, color: ColorId) {
+  require follow(order, steps), steps.any(step => step.color == color)
+  claim color_after(order, steps, color, steps.size) == color
 }
 
 test "a color that comes twice is waxed the first time" {
-  steps = steps_for([0, 3, 2, 3, 4])
+  steps = steps_for(Table { size: 5, pairs: Set() }, [0, 3, 2, 3, 4], [2, 3, 4])
   expect [0, 1, 2, 3].map(now => coat(steps, 3, now))
     == [:bare, :wax_now, :waxed_earlier, :waxed_earlier]
   expect [0, 1, 2, 3].all(now => coat(steps, 4, now) == :bare)
+}
+
+test "a dab waits for the last time that the egg has its base, when there's nothing left to wax" {
+  dyes = Table { size: 5, pairs: Set.of([(1, 0), (1, 3)]) }
+  expect steps_for(dyes, [0, 3, 2, 3, 4], [1, 2, 3, 4]).map(step => (step.stage, step.color))
+    == [(0, 0), (1, 3), (2, 2), (3, 1), (4, 4)]
 }
