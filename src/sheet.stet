@@ -17,6 +17,7 @@ const egg_length = 280
 const column_width = 300
 const row_height = 400
 const title_height = 70
+const key_width = 130
 
 pub fn draw(design: Design, plan: Plan) -> Text {
   width = 2 * margin + View.all.size * column_width
@@ -135,12 +136,18 @@ fn egg_color(design: Design, plan: Plan, now: Size) -> Color {
   design.palette.swatches[plan.egg_color(now)].color
 }
 
+// The color that this step seals in, which is the egg's or a dab's.
+fn step_color(design: Design, plan: Plan, now: Size) -> Color {
+  design.palette.swatches[plan.steps[now].color].color
+}
+
 const soot = rgb(43, 29, 18)
 const markers = [rgb(0, 229, 255), rgb(255, 0, 204), rgb(118, 255, 3), rgb(41, 41, 255)]
 
 // New wax is drawn dark, as it comes from the stylus, unless the egg already has a color like that.
 fn wax_color(design: Design, plan: Plan, now: Size) -> Color {
   on_egg = List.filled_by(now + 1, earlier => egg_color(design, plan, earlier))
+    + List.filled_by(now + 1, earlier => step_color(design, plan, earlier))
   if contrast(soot, on_egg) > 0.25 { return soot }
   marker = markers.max_by(each => contrast(each, on_egg)) else panic("there are markers")
   if contrast(marker, on_egg) > 0.15 { marker } else { least_like(on_egg + pencils) }
@@ -176,27 +183,40 @@ fn contrast(color: Color, others: [Color]) -> F64 {
 fn legend(design: Design, plan: Plan, now: Size) -> List<Html> {
   if now == plan.last_step() { return [] }
 
-  var keys = List<Html>()
-  if not plan.to_wax(now).is_empty() {
-    keys.push(key(0, "wax now", [wax_color(design, plan, now)]))
+  var keys = List<Html>(), x = margin
+  if plan.is_dab(now) {
+    dye = design.palette.name(plan.steps[now].color)
+    paints = [wax_color(design, plan, now), step_color(design, plan, now)]
+    keys.push(key(edit x, "dab {dye}, then wax", paints))
+
+    // This key has a second swatch and more words, and a letter of the name may be an em wide.
+    x += 30 + 15 * dye.char_count()
+  } else if not plan.to_wax(now).is_empty() {
+    keys.push(key(edit x, "wax now", [wax_color(design, plan, now)]))
   }
 
-  keys.push(key(keys.size, "leave bare", [egg_color(design, plan, now)]))
+  // Nothing is left bare for a final bath that's only there for a dab to go on.
+  if plan.areas.any(area => plan.coat(area, now) is :bare) {
+    keys.push(key(edit x, "leave bare", [egg_color(design, plan, now)]))
+  }
+
   if pencil_color(design, plan, now) is some(pencil) {
-    keys.push(key(keys.size, "pencil only", [pencil]))
+    keys.push(key(edit x, "pencil only", [pencil]))
   }
 
   var sealed = List<Color>()
   for earlier in 0..now {
-    if not plan.to_wax(earlier).is_empty() { sealed.push(egg_color(design, plan, earlier)) }
+    if not plan.to_wax(earlier).is_empty() { sealed.push(step_color(design, plan, earlier)) }
   }
 
-  if not sealed.is_empty() { keys.push(key(keys.size, "already under wax", sealed)) }
+  if not sealed.is_empty() { keys.push(key(edit x, "already under wax", sealed)) }
   keys
 }
 
-fn key(position: Int, label: Str, paints: [Color]) -> Html {
-  var x = margin + 130 * position, squares = List<Html>()
+// Moves `left` on to where the next key goes.
+fn key(edit left: Int, label: Str, paints: [Color]) -> Html {
+  var x = left, squares = List<Html>()
+  left += key_width
   for paint in paints {
     squares.push("<rect x='{x}' y='45' width='16' height='16' fill='{paint}' stroke='#6b5f52'/>")
     x += 20

@@ -5,6 +5,7 @@ import ./fields { Cut }
 import ./model
 import ./samples { Figure, Sample }
 import ./svg_reader { Drawing, between, cameras }
+import ./words
 
 const sample = """
   egg 58 by 44
@@ -155,7 +156,7 @@ data Step { heading: Text, areas: List<Text> }
 
 fn steps_in(instructions: Str) -> List<Step> {
   var steps = List<Step>()
-  for line in instructions.lines()[2..] {
+  for line in (instructions.cut_text("\n\n").1 else panic("the steps follow a gap")).lines() {
     match line.strip_prefix("   - ") {
       some(area) => steps[steps.size - 1].areas.push(area)
       none => steps.push(Step { heading: line, areas: [] })
@@ -174,14 +175,30 @@ fn expect_pictures_match_steps(shown: Sample, probes: [Probe]) {
   expect drawing.rows.map(each => each.heading) == steps.map(step => step.heading)
 
   paints = Map.of(wanted.palette.swatches, swatch => (swatch.name, "{swatch.color}"))
+  ids = Map.of(paints.keys(), name => (name, paints.keys().find(name) else panic("it's a key")))
   for probe in probes {
     var color = "white", is_waxed = false, expected = List<Text>()
     for stage, step in steps {
       keys = drawing.rows[stage].legend
       if step.areas.has(probe.area) {
-        expect not is_waxed and step.heading.contains("Wax what stays {color},")
-        expect not paints.values().has(keys["wax now"][0])
-        expected.push(keys["wax now"][0])
+        var label = "wax now"
+        if step.heading.contains(". Dab ") {
+          dye = between(step.heading, ". Dab ", " on these and wax them")
+          expect probe.area.contains(", shape ")
+          expect wanted.palette.dyes.pairs.has((ids[dye], ids[color]))
+          label = "dab {dye}, then wax"
+          expect keys[label][1..] == [paints[dye]] and not keys.has("wax now")
+          color = dye
+        } else {
+          is_before_dab = steps[stage + 1].heading.contains(". Dab ")
+            and not step.heading.contains("dye the egg ")
+          expect step.heading.contains(
+            "Wax what stays {color}{if is_before_dab { "." } else { "," }}"
+          )
+        }
+
+        expect not is_waxed and not paints.values().has(keys[label][0])
+        expected.push(keys[label][0])
         is_waxed = true
       } else {
         expect stage == steps.size - 1
@@ -189,7 +206,7 @@ fn expect_pictures_match_steps(shown: Sample, probes: [Probe]) {
         expected.push(paints[color])
       }
 
-      if not is_waxed and stage < steps.size - 1 {
+      if not is_waxed and step.heading.contains("dye the egg ") {
         color = between(step.heading, "dye the egg ", ".")
       }
     }
@@ -348,11 +365,72 @@ test "a row's legend has just the paints that its pictures use" {
   bands = each("band to 100%", "band to 30%\nband to 100%") + each("", " in 3 {each(Cut.all).name}")
   lines = "{each("white", "gold", "black")} width 1"
   shown = Sample.of(samples.opening((58, 44, 56), lines) + "{bands}\nground red\nmotifs flag")
+  expect_legends_match_pictures(shown)
+}
+
+fn expect_legends_match_pictures(shown: Sample) {
   drawing = Drawing.read(draw(shown.design, Plan(shown.design.palette.dyes, shown.layout.areas)))
   for stage in drawing.rows[..drawing.rows.size - 1] {
     layers = stage.pictures.flat_map(seen => seen.layers)
     used =
       layers.filter(layer => not drawing.groups[layer.group].is_empty()).map(layer => layer.paint)
-    expect Set.of(stage.legend.values().join([])) == Set.of(used)
+
+    // A dab's key ends with its dye, which the pictures don't show until the next row.
+    keys = stage.legend.map((label, paints) => {
+      paints.first_items(paints.size - Int(label.starts_with("dab "))).map(paint => "{paint}")
+    })
+
+    expect Set.of(keys.join([])) == Set.of(used)
+  }
+}
+
+// Gold and green are dabbed before the only bath, after it, on either side of it, with no bath at
+// all, and on a bath that no area keeps.
+const dab_choices: List<(Str, Str, Str, Str)> = [
+  ("white", "white", "red", "gold on white, green on white"),
+  ("white red", "red", "red", "gold on red, green on red"),
+  ("red", "white", "red white", "green on white, gold on red"),
+  ("white", "white", "white", "gold on white, green on white"),
+  ("red", "red", "white", "gold on red, green on red"),
+]
+
+test "the pictures and their legends follow the dabs, wherever those come" {
+  (under_gold, under_green, ground, dabs) = each(dab_choices)
+  opening = samples.opening((58, 44, 56), "{each("white", ground.cut(' ').0)} width 1")
+    .replace("#f2b61d covers white", "#f2b61d covers {under_gold}")
+    .replace("#3f9b4b covers white gold", "#3f9b4b covers {under_green}")
+  shown = Sample.of(
+    "{opening}dab green gold\nband to 100% in 4 panels\nground {ground}\nmotifs flag hook"
+  )
+  plan = Plan(shown.design.palette.dyes, shown.layout.areas)
+  expect report.instructions(plan, shown.design.palette).lines()[1] == "Dabs: {dabs}"
+  expect_pictures_match_steps(shown, motif_probes(shown) + ground_and_line_probes(shown, 150))
+  expect_legends_match_pictures(shown)
+}
+
+test "every picture shows dabs just where the printed steps put them" (seed: u32, cut: Cut) {
+  var shown = Sample.random(seed, cut)
+  shown.design.palette.read_dabs(words.lines_of("dab gold green")[0])
+  expect_pictures_match_steps(shown, motif_probes(shown) + ground_and_line_probes(shown, 50))
+}
+
+test "new wax stands out from the dabs, even if each is the last wax's color" {
+  var dyes = "", dots = "", names = "", paints: List<Color> = [rgb(255, 255, 255)], next = soot
+  for at in 1..=6 {
+    dyes.add("dye d{at} {next} covers white\n")
+    dots.add("dot d{at} 0,{at} width 0.5\n")
+    names.add(" d{at}")
+    paints.push(next)
+    shown = Sample.of(
+      "egg 58 by 44\nshell white #fff\ndye red #c00 covers white\n{dyes}dab{names}\n"
+        + "dye black #000 covers red\nlines red width 1\nmotif dots\n{dots}"
+        + "band to 100% in 2 panels\nground black\nmotifs dots"
+    )
+
+    // The last dab is followed by the wax on the red lines.
+    plan = Plan(shown.design.palette.dyes, shown.layout.areas)
+    next = wax_color(shown.design, plan, at - 1)
+    expect plan.is_dab(at - 1) and contrast(next, paints) > 0.1
+    expect contrast(wax_color(shown.design, plan, at), paints) > 0.1
   }
 }
