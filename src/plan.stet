@@ -89,7 +89,8 @@ pub fn Plan.to_wax(self, now: Size) -> List<Size> {
 
   var found = List<Size>()
   for at, area in @areas {
-    if @coat(area, now) is :wax_now { found.push(at) }
+    // The first test only saves time, since `coat` searches the steps.
+    if area.color == @steps[now].color and @coat(area, now) is :wax_now { found.push(at) }
   }
 
   found

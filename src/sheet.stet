@@ -146,8 +146,12 @@ const markers = [rgb(0, 229, 255), rgb(255, 0, 204), rgb(118, 255, 3), rgb(41, 4
 
 // New wax is drawn dark, as it comes from the stylus, unless the egg already has a color like that.
 fn wax_color(design: Design, plan: Plan, now: Size) -> Color {
-  on_egg = List.filled_by(now + 1, earlier => egg_color(design, plan, earlier))
-    + List.filled_by(now + 1, earlier => step_color(design, plan, earlier))
+  var on_egg = List<Color>()
+  for earlier in 0..=now {
+    on_egg.push(egg_color(design, plan, earlier))
+    if plan.is_dab(earlier) { on_egg.push(step_color(design, plan, earlier)) }
+  }
+
   if contrast(soot, on_egg) > 0.25 { return soot }
   marker = markers.max_by(each => contrast(each, on_egg)) else panic("there are markers")
   if contrast(marker, on_egg) > 0.15 { marker } else { least_like(on_egg + pencils) }

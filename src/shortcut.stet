@@ -14,7 +14,11 @@ data Step { state: State, baths: Size, previous: Size? }
 
 fn State.after(self, dyes: Table, color: ColorId) -> State {
   missing = @missing.filter(other => other != color)
-  dabs = missing.filter(other => @dabs.has(other) or dyes.gives(color, other))
+  var dabs = List<ColorId>()
+  for dye in dyes.dabbable {
+    if missing.has(dye) and (@dabs.has(dye) or dyes.covers(dye, color)) { dabs.push(dye) }
+  }
+
   State { color, missing, dabs }
 }
 
