@@ -31,12 +31,22 @@ pub fn find(dyes: Table, usable: [ColorId], dabs: [ColorId]) -> List<ColorId>? {
   }
 
   start = State { color: shell, left: dabs }.after(dyes, shell)
+  spec first = start
   var states = Set.of([start]), walks: List<List<ColorId>> = [[shell]]
   var at: Size = 0
   while at < states.size {
+    invariant at <= states.size and states.has(first) and walks.size == states.size
+    invariant every nth, walk in walks { ends_in(dyes, usable, dabs, walk, states.key_at(nth)) }
+    invariant every nth in 0..at { is_dead_end(dyes, usable, states, states.key_at(nth)) }
+
     state = copy states.key_at(at)
     if state.left.is_empty() { return walks[at] }
-    for dye in usable {
+    for tried, dye in usable {
+      invariant at < states.size and states.has(first) and walks.size == states.size
+      invariant every nth, walk in walks { ends_in(dyes, usable, dabs, walk, states.key_at(nth)) }
+      invariant every nth in 0..at { is_dead_end(dyes, usable, states, states.key_at(nth)) }
+      invariant states.key_at(at) == state and is_dead_end(dyes, usable[..tried], states, state)
+
       if dyes.covers(dye, state.color) and states.add(state.after(dyes, dye)) {
         walks.push(walks[at] + [dye])
       }
@@ -45,7 +55,56 @@ pub fn find(dyes: Table, usable: [ColorId], dabs: [ColorId]) -> List<ColorId>? {
     at += 1
   }
 
+  prove every state in states { is_dead_end(dyes, usable, states, state) }
+  prove every colors: List<ColorId> {
+    not (is_walk(dyes, usable, colors) and yields_all(dyes, colors, dabs))
+  } by {
+    if is_walk(dyes, usable, colors) { some_dab_is_left(dyes, usable, states, first, colors, 0) }
+  }
+
   none
+}
+
+spec fn ends_in(
+  dyes: Table,
+  usable: [ColorId],
+  dabs: [ColorId],
+  walk: [ColorId],
+  state: State,
+) -> Bool {
+  is_walk(dyes, usable, walk)
+    and walk[walk.size - 1] == state.color
+    and every dab in dabs { state.left.has(dab) or dyes.yields(walk, dab) }
+}
+
+// The state has dabs left, and no bath leads from it to one that's not in `states`.
+spec fn is_dead_end(dyes: Table, usable: [ColorId], states: Set<State>, state: State) -> Bool {
+  not state.left.is_empty() and every dye in usable {
+    if dyes.covers(dye, state.color) { states.has(state.after(dyes, dye)) }
+  }
+}
+
+// A walk that has come to one of these dead ends never gets out of them.
+proof fn some_dab_is_left(
+  dyes: Table,
+  usable: [ColorId],
+  states: Set<State>,
+  state: State,
+  colors: [ColorId],
+  at: Size,
+) {
+  require every each in states { is_dead_end(dyes, usable, states, each) }
+  require is_walk(dyes, usable, colors), at < colors.size
+  require states.has(state), state.color == colors[at]
+  claim any dab in state.left {
+    every later in at + 1..colors.size { not dyes.gives(colors[later], dab) }
+  }
+
+  if at + 1 < colors.size {
+    some_dab_is_left(dyes, usable, states, state.after(dyes, colors[at + 1]), colors, at + 1)
+  } else {
+    prove state.left.has(state.left[0])
+  }
 }
 
 test "the bases lie along one walk, which keeps to the usable dyes" {

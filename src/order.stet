@@ -133,13 +133,32 @@ fn stops_for(dyes: Table, atlas: [Routes], wanted: [ColorId]) -> List<ColorId>? 
   }
 
   baths = wanted.filter(color => not dyes.dabbable.has(color))
+  prove every order: List<ColorId> {
+    if is_order(dyes, wanted, order) {
+      are_compatible(atlas, order) and every color in baths { order.has(color) }
+    }
+  } by {
+    order_is_compatible(dyes, atlas, order)
+  }
+
   if not baths.all(color => goes_with(atlas, color, baths)) { return none }
 
   dabs = wanted.filter(color => not baths.any(egg => dyes.gives(egg, color)))
-  usable = List<ColorId>
-    .filled_by(dyes.size, color => color)
-    .filter(color => goes_with(atlas, color, baths))
+  all: List<ColorId> = List.filled_by(dyes.size, color => color)
+  usable = all.filter(color => goes_with(atlas, color, baths))
+  prove every color in 0..dyes.size {
+    all[color] == color and if goes_with(atlas, color, baths) { usable.has(color) }
+  }
+
+  prove every order: List<ColorId> {
+    if is_order(dyes, wanted, order) {
+      bases.is_walk(dyes, usable, order) and bases.yields_all(dyes, order, dabs)
+    }
+  }
+
   walk = try bases.find(dyes, usable, dabs)
+  proof order_is_compatible(dyes, atlas, walk)
+  prove every egg in walk { goes_with(atlas, egg, baths) }
   baths + walk.filter(egg => dabs.any(dab => dyes.gives(egg, dab)))
 }
 
@@ -182,7 +201,29 @@ proof fn order_follows_routes(
 proof fn no_order_reaches(dyes: Table, atlas: [Routes], color: ColorId) {
   require is_atlas(dyes, atlas), color < dyes.size, not leads(atlas, shell, color)
   claim every order: List<ColorId> { not is_order(dyes, [color], order) } by {
-    order_follows_routes(dyes, atlas, order, shell, color)
+    if is_order(dyes, [color], order)
+        and order.find_where(egg => dyes.gives(egg, color)) is some(at) {
+      later_color_has_route(dyes, atlas[shell], order, 0, at)
+    }
+  }
+}
+
+// Any two colors of one order go with each other.
+proof fn order_is_compatible(dyes: Table, atlas: [Routes], order: [ColorId]) {
+  require is_atlas(dyes, atlas)
+  claim if is_order(dyes, [], order) { are_compatible(atlas, order) }
+
+  if is_order(dyes, [], order) {
+    prove every one in order { one < dyes.size }
+    prove every one in order { leads(atlas, shell, one) } by {
+      order_follows_routes(dyes, atlas, order, shell, one)
+    }
+
+    prove every one in order {
+      every other in order { leads(atlas, one, other) or leads(atlas, other, one) }
+    } by {
+      order_follows_routes(dyes, atlas, order, one, other)
+    }
   }
 }
 

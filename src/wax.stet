@@ -9,8 +9,7 @@ pub data Step { stage: Size, color: ColorId }
 // The steps go through every stage in turn, and none dabs a dye that's in the order.
 pub spec fn follow(order: [ColorId], steps: [Step]) -> Bool {
   steps.size > 0
-    and steps[0].stage == 0
-    and (every at in 1..steps.size { 0 <= steps[at].stage - steps[at - 1].stage <= 1 })
+    and climbs(steps)
     and (every step in steps {
       step.stage < order.size and (step.color == order[step.stage] or not order.has(step.color))
     })
@@ -18,24 +17,82 @@ pub spec fn follow(order: [ColorId], steps: [Step]) -> Bool {
     and steps[steps.size - 1].color == order[order.size - 1]
 }
 
+// A step that dabs does so at the last stage whose color its dye covers.
+pub spec fn is_timely(dyes: Table, order: [ColorId], step: Step) -> Bool {
+  step.stage < order.size
+    and (step.color == order[step.stage]
+      or (dyes.pairs.has((step.color, order[step.stage]))
+        and every later in step.stage + 1..order.size {
+          not dyes.covers(step.color, order[later])
+        }))
+}
+
 // The dabs of one stage come in the order of `wanted`.
 pub fn steps_for(dyes: Table, order: [ColorId], wanted: [ColorId]) -> List<Step> {
   require order.size > 0
   claim follow(order, result)
+  claim every step in result { is_timely(dyes, order, step) }
+  claim every color in wanted {
+    if dyes.yields(order, color) { result.any(step => step.color == color) }
+  }
+
+  claim every color in wanted {
+    if order.find(color) is some(stage) and order.last() != color {
+      result.has(Step { stage, color })
+    }
+  }
 
   last = order.size - 1
   dabbed = wanted.filter(color => not order.has(color))
   var steps = List<Step>()
   for stage, egg in order {
-    dabs = dabbed.filter(dye => order.find_last_where(under => dyes.covers(dye, under)) == stage)
+    invariant climbs(steps),
+      every step in steps {
+        step.stage < stage
+          and is_timely(dyes, order, step)
+          and (step.color == order[step.stage] or not order.has(step.color))
+      }
+
+    invariant if stage < order.size {
+      next_stage(steps) == stage
+    } else {
+      next_stage(steps) >= last
+    }
+
+    invariant every color in wanted {
+      if order.find(color) is some(first) and first < stage and order.last() != color {
+        steps.has(Step { stage: first, color })
+      }
+    }
+
+    invariant every dye in dabbed {
+      if base_of(dyes, order, dye) is some(base) and base < stage {
+        steps.any(step => step.color == dye)
+      }
+    }
+
+    dabs = dabbed.filter(dye => base_of(dyes, order, dye) == stage)
 
     // A bath has to end some step, even if there's nothing else to do.
     has_wax = wanted.has(egg) and order.find(egg) == stage and egg != order[last]
     if has_wax or (dabs.is_empty() and stage < last) { steps.push(Step { stage, color: egg }) }
-    for dye in dabs { steps.push(Step { stage, color: dye }) }
+    steps.append(dabs.map(dye => Step { stage, color: dye }))
   }
 
   steps + [Step { stage: last, color: order[last] }]
+}
+
+fn base_of(dyes: Table, order: [ColorId], dye: ColorId) -> Size? {
+  order.find_last_where(under => dyes.covers(dye, under))
+}
+
+spec fn next_stage(steps: [Step]) -> Int {
+  if steps.size == 0 { 0 } else { steps[steps.size - 1].stage + 1 }
+}
+
+spec fn climbs(steps: [Step]) -> Bool {
+  (if steps.size > 0 { steps[0].stage == 0 })
+    and every at in 1..steps.size { 0 <= steps[at].stage - steps[at - 1].stage <= 1 }
 }
 
 // The bath that ends the step at this position, if one does.
@@ -92,6 +149,20 @@ pub proof fn wax_stays_on(steps: List<Step>, color: ColorId, now: Size) {
 pub proof fn ends_in_its_own_color(order: List<ColorId>, steps: List<Step>, color: ColorId) {
   require follow(order, steps), steps.any(step => step.color == color)
   claim color_after(order, steps, color, steps.size) == color
+
+  is_sealed_or_bare(order, steps, color, steps.size)
+}
+
+proof fn is_sealed_or_bare(order: List<ColorId>, steps: List<Step>, color: ColorId, done: Size) {
+  require follow(order, steps), done <= steps.size
+  claim color_after(order, steps, color, done)
+    == if is_waxed_before(steps, color, done) {
+      color
+    } else {
+      order[steps[min(done, steps.size - 1)].stage]
+    }
+
+  if done > 0 { is_sealed_or_bare(order, steps, color, done - 1) }
 }
 
 test "a color that comes twice is waxed the first time" {
