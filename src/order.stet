@@ -19,7 +19,8 @@ pub spec fn is_order(dyes: Table, wanted: [ColorId], order: [ColorId]) -> Bool {
     and every color in wanted { dyes.yields(order, color) }
 }
 
-// The conflict names wanted colors, and no order would work even if they were the only ones.
+// The conflict names wanted colors, and no order would work even if they were the only ones. A
+// group has no member to spare.
 pub spec fn is_real(dyes: Table, wanted: [ColorId], conflict: Conflict) -> Bool {
   match conflict {
     :unreachable(color) => wanted.has(color)
@@ -28,7 +29,15 @@ pub spec fn is_real(dyes: Table, wanted: [ColorId], conflict: Conflict) -> Bool 
       and wanted.has(other)
       and every order: List<ColorId> { not is_order(dyes, [one, other], order) }
     :group(colors) => (every color in colors { wanted.has(color) })
-      and every order: List<ColorId> { not is_order(dyes, colors, order) }
+      and (every order: List<ColorId> { not is_order(dyes, colors, order) })
+      and every member in colors { works_without(dyes, colors, member) }
+  }
+}
+
+pub spec fn works_without(dyes: Table, colors: [ColorId], member: ColorId) -> Bool {
+  any order: List<ColorId> {
+    is_order(dyes, [], order)
+      and every color in colors { color == member or dyes.yields(order, color) }
   }
 }
 
@@ -42,13 +51,13 @@ pub fn find(dyes: Table, wanted: [ColorId]) -> List<ColorId> {
   atlas = atlas_of(dyes)
   found = conflicts_among(dyes, atlas, wanted)
   if not found.is_empty() { fail NoOrder { conflicts: found } }
-  stops = stops_for(dyes, atlas, wanted)
+  long = order_for(dyes, atlas, wanted)
     else fail NoOrder { conflicts: [:group(group_at_fault(dyes, atlas, wanted))] }
   if shortcut.fewest_baths(dyes, wanted) is some(short) and works(dyes, wanted, short) {
     return short
   }
 
-  join_routes(dyes, atlas, line_up(dyes, atlas, stops))
+  long
 }
 
 fn works(dyes: Table, wanted: [ColorId], order: [ColorId]) -> Bool {
@@ -162,6 +171,18 @@ fn stops_for(dyes: Table, atlas: [Routes], wanted: [ColorId]) -> List<ColorId>? 
   baths + walk.filter(egg => dabs.any(dab => dyes.gives(egg, dab)))
 }
 
+// Finds an order whenever there is one, though it may have more baths than it needs.
+fn order_for(dyes: Table, atlas: [Routes], wanted: [ColorId]) -> List<ColorId>? {
+  proved require is_atlas(dyes, atlas), every color in wanted { color < dyes.size }
+  claim match result {
+    some(order) => is_order(dyes, wanted, order)
+    none => every order: List<ColorId> { not is_order(dyes, wanted, order) }
+  }
+
+  stops = try stops_for(dyes, atlas, wanted)
+  join_routes(dyes, atlas, line_up(dyes, atlas, stops))
+}
+
 // Leaves out each color in turn, and takes it back only if the others could then be had.
 fn group_at_fault(dyes: Table, atlas: [Routes], wanted: [ColorId]) -> List<ColorId> {
   proved require is_atlas(dyes, atlas), every color in wanted { color < dyes.size }
@@ -169,9 +190,15 @@ fn group_at_fault(dyes: Table, atlas: [Routes], wanted: [ColorId]) -> List<Color
   claim is_real(dyes, wanted, :group(result))
 
   var group = copy wanted
-  for color in wanted {
+  for at, color in wanted {
+    invariant every member in group { wanted.has(member) }
+    invariant every order: List<ColorId> { not is_order(dyes, group, order) }
+    invariant every member in wanted[..at] {
+      if group.has(member) { works_without(dyes, group, member) }
+    }
+
     others = group.filter(other => other != color)
-    if stops_for(dyes, atlas, others) is none { group = others }
+    if order_for(dyes, atlas, others) is none { group = others }
   }
 
   group

@@ -142,9 +142,7 @@ fn expect_as_the_model_says(dyes: Table, wanted: [ColorId]) {
     expect find(dyes, wanted) == order
 
     // `find` only comes this way on a large palette.
-    atlas = atlas_of(dyes)
-    stops = stops_for(dyes, atlas, wanted) else panic("there's an order")
-    fallback = join_routes(dyes, atlas, line_up(dyes, atlas, stops))
+    fallback = order_for(dyes, atlas_of(dyes), wanted) else panic("there's an order")
     expect fallback[0] == shell and is_met(dyes, wanted, fallback)
     for at in 1..fallback.size { expect dyes.pairs.has((fallback[at], fallback[at - 1])) }
     return

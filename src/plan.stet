@@ -13,6 +13,16 @@ pub type Plan {
   claim every area in @areas { @steps.any(step => step.color == area.color) }
   claim are_told_apart(@areas)
 
+  // Only shapes are dabbed.
+  claim every area in @areas { @colors.has(area.color) or area.kind == :shape }
+
+  // There's a step for each of the egg's colors that's kept, the first time that the egg has it.
+  claim every area in @areas {
+    if @colors.find(area.color) is some(stage) and @colors.last() != area.color {
+      @steps.has(Step { stage, color: area.color })
+    }
+  }
+
 pub fn Plan.new(dyes: Table, take areas: List<Area>) -> Plan {
   require dyes.size > 0, every area in areas { area.color < dyes.size }
   proved require are_told_apart(areas)
@@ -25,6 +35,19 @@ pub fn Plan.new(dyes: Table, take areas: List<Area>) -> Plan {
     every bath in 1..result.colors.size {
       dyes.pairs.has((result.colors[bath], result.colors[bath - 1]))
     }
+  }
+
+  // A dab is of a listed dye, and goes on the last of the egg's colors that it covers.
+  claim if succeeds {
+    every step in result.steps {
+      if step.color != result.colors[step.stage] {
+        dyes.dabbable.has(step.color) and dyes.pairs.has((step.color, result.colors[step.stage]))
+      }
+    }
+  }
+
+  claim if succeeds {
+    every step in result.steps { wax.is_timely(dyes, result.colors, step) }
   }
 
   claim if fails NoOrder { conflicts } {
@@ -70,7 +93,15 @@ pub fn Plan.egg_color(self, now: Size) -> ColorId { @colors[@steps[now].stage] }
 
 pub fn Plan.is_dab(self, now: Size) -> Bool { @steps[now].color != @egg_color(now) }
 
-pub fn Plan.bath_after(self, now: Size) -> ColorId? { wax.bath_after(@colors, @steps, now) }
+pub fn Plan.bath_after(self, now: Size) -> ColorId? {
+  require now < @last_step()
+
+  // The steps' baths are the order's: none is skipped, and a dab doesn't change the egg's color.
+  claim @steps[now + 1].stage == @steps[now].stage + Int(result is not none)
+  claim @egg_color(now + 1) == (result else @egg_color(now))
+
+  if @steps[now + 1].stage == @steps[now].stage { none } else { @egg_color(now + 1) }
+}
 
 pub fn Plan.coat(self, area: Area, now: Int) -> Coat { wax.coat(@steps, area.color, now) }
 
@@ -79,8 +110,15 @@ pub fn Plan.to_wax(self, now: Size) -> List<Size> {
   require now < @last_step()
   claim every at in 0..@areas.size { result.has(at) == (@coat(@areas[at], now) == :wax_now) }
 
-  // Wax never seals in the wrong color. A step's is the egg's, unless it dabs that color on.
+  // Wax never seals in the wrong color: that's the egg's, or else the step dabs it on a shape.
   claim every at in result { at < @areas.size and @areas[at].color == @steps[now].color }
+  claim every at in result {
+    if @is_dab(now) {
+      @areas[at].kind == :shape and not @colors.has(@areas[at].color)
+    } else {
+      @areas[at].color == @egg_color(now)
+    }
+  }
 
   // No name is listed twice.
   claim every late in 0..result.size {
@@ -111,4 +149,28 @@ pub proof fn is_listed_unless_it_takes_the_final_dye(plan: Plan, at: Size) {
   claim plan.steps.find_where(step => step.color == plan.areas[at].color) is some(now)
     and now < plan.last_step()
     and plan.to_wax(now).has(at)
+}
+
+pub proof fn is_waxed_the_first_time(plan: Plan, at: Size, now: Size) {
+  require at < plan.areas.size, now < plan.steps.size - 1
+
+  spec color = plan.areas[at].color
+  claim if plan.to_wax(now).has(at) and plan.colors.find(color) is some(stage) {
+    plan.steps[now].stage == stage
+  }
+
+  if plan.colors.find(color) is some(stage)
+      and plan.steps.find(Step { stage, color }) is some(step)
+      and now <= step {
+    wax.stages_never_go_back(plan.steps, now, step)
+  }
+}
+
+pub proof fn every_area_ends_in_its_own_color(plan: Plan, at: Size) {
+  require at < plan.areas.size
+
+  spec color = plan.areas[at].color
+  claim wax.color_after(plan.colors, plan.steps, color, plan.steps.size) == color
+
+  wax.ends_in_its_own_color(plan.colors, plan.steps, color)
 }

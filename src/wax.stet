@@ -32,6 +32,7 @@ pub fn steps_for(dyes: Table, order: [ColorId], wanted: [ColorId]) -> List<Step>
   require order.size > 0
   claim follow(order, result)
   claim every step in result { is_timely(dyes, order, step) }
+  claim every step in result { order.has(step.color) or wanted.has(step.color) }
   claim every color in wanted {
     if dyes.yields(order, color) { result.any(step => step.color == color) }
   }
@@ -90,15 +91,9 @@ spec fn next_stage(steps: [Step]) -> Int {
   if steps.size == 0 { 0 } else { steps[steps.size - 1].stage + 1 }
 }
 
-spec fn climbs(steps: [Step]) -> Bool {
+pub spec fn climbs(steps: [Step]) -> Bool {
   (if steps.size > 0 { steps[0].stage == 0 })
     and every at in 1..steps.size { 0 <= steps[at].stage - steps[at - 1].stage <= 1 }
-}
-
-// The bath that ends the step at this position, if one does.
-pub fn bath_after(order: [ColorId], steps: [Step], now: Size) -> ColorId? {
-  next = try steps.get(now + 1)
-  if next.stage == steps[now].stage { none } else { order[next.stage] }
 }
 
 pub type Coat = bare | wax_now | waxed_earlier
@@ -116,7 +111,7 @@ spec fn is_waxed_before(steps: [Step], color: ColorId, now: Int) -> Bool {
 
 // Acts out the first `done` steps. A step's dab colors the areas that it lists, and its bath colors
 // an area unless wax has been put on it.
-spec fn color_after(order: [ColorId], steps: [Step], color: ColorId, done: Size) -> ColorId? {
+pub spec fn color_after(order: [ColorId], steps: [Step], color: ColorId, done: Size) -> ColorId? {
   if done == 0 { return order.first() }
   step = try steps.get(done - 1)
   before = color_after(order, steps, color, done - 1)
@@ -127,6 +122,13 @@ spec fn color_after(order: [ColorId], steps: [Step], color: ColorId, done: Size)
   if is_waxed_before(steps, color, done) { return before }
   next = steps.get(done) else return before
   if next.stage == step.stage { before } else { order.get(next.stage) }
+}
+
+pub proof fn stages_never_go_back(steps: [Step], early: Size, late: Size) {
+  require climbs(steps), early <= late < steps.size
+  claim steps[early].stage <= steps[late].stage
+
+  if early < late { stages_never_go_back(steps, early, late - 1) }
 }
 
 pub proof fn is_waxed_once_in_its_own_color(steps: List<Step>, color: ColorId) {
