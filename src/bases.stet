@@ -102,8 +102,6 @@ proof fn some_dab_is_left(
 
   if at + 1 < colors.size {
     some_dab_is_left(dyes, usable, states, state.after(dyes, colors[at + 1]), colors, at + 1)
-  } else {
-    prove state.left.has(state.left[0])
   }
 }
 

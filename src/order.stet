@@ -241,11 +241,11 @@ proof fn order_is_compatible(dyes: Table, atlas: [Routes], order: [ColorId]) {
   claim if is_order(dyes, [], order) { are_compatible(atlas, order) }
 
   if is_order(dyes, [], order) {
-    prove every one in order { one < dyes.size }
     prove every one in order { leads(atlas, shell, one) } by {
       order_follows_routes(dyes, atlas, order, shell, one)
     }
 
+    // Whichever of the two comes first leads to the other.
     prove every one in order {
       every other in order { leads(atlas, one, other) or leads(atlas, other, one) }
     } by {
@@ -290,7 +290,6 @@ fn join_routes(dyes: Table, atlas: [Routes], stops: [ColorId]) -> List<ColorId> 
   var order: List<ColorId> = [shell]
   for at in 1..stops.size {
     invariant is_order(dyes, [], order) and order[order.size - 1] == stops[at - 1]
-    invariant every stop in stops[..at] { order.has(stop) }
 
     route = atlas[stops[at - 1]][stops[at]] else panic("each stop leads to the next")
     order.extend(route[1..])

@@ -158,12 +158,6 @@ pub proof fn is_waxed_the_first_time(plan: Plan, at: Size, now: Size) {
   claim if plan.to_wax(now).has(at) and plan.colors.find(color) is some(stage) {
     plan.steps[now].stage == stage
   }
-
-  if plan.colors.find(color) is some(stage)
-      and plan.steps.find(Step { stage, color }) is some(step)
-      and now <= step {
-    wax.stages_never_go_back(plan.steps, now, step)
-  }
 }
 
 pub proof fn every_area_ends_in_its_own_color(plan: Plan, at: Size) {

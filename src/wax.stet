@@ -91,7 +91,7 @@ spec fn next_stage(steps: [Step]) -> Int {
   if steps.size == 0 { 0 } else { steps[steps.size - 1].stage + 1 }
 }
 
-pub spec fn climbs(steps: [Step]) -> Bool {
+spec fn climbs(steps: [Step]) -> Bool {
   (if steps.size > 0 { steps[0].stage == 0 })
     and every at in 1..steps.size { 0 <= steps[at].stage - steps[at - 1].stage <= 1 }
 }
@@ -122,13 +122,6 @@ pub spec fn color_after(order: [ColorId], steps: [Step], color: ColorId, done: S
   if is_waxed_before(steps, color, done) { return before }
   next = steps.get(done) else return before
   if next.stage == step.stage { before } else { order.get(next.stage) }
-}
-
-pub proof fn stages_never_go_back(steps: [Step], early: Size, late: Size) {
-  require climbs(steps), early <= late < steps.size
-  claim steps[early].stage <= steps[late].stage
-
-  if early < late { stages_never_go_back(steps, early, late - 1) }
 }
 
 pub proof fn is_waxed_once_in_its_own_color(steps: List<Step>, color: ColorId) {
