@@ -35,6 +35,7 @@ None.
   of those is a numbered step, with its own row on the sheet.
 - A dab's row marks its areas as new wax. They're bare before it, and show their dye after it. New
   wax stands out from every color that the egg has had, and every dye that's been dabbed so far.
+- A row's legend has no "leave bare" if every area is waxed by the end of that step.
 - When no order works, I'm told each color and each pair that dabbing can't save. If there are none,
   I'm told one group that can't be had together, though it could without any one member.
 - A color that the egg has twice is waxed the first time.

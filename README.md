@@ -2,8 +2,8 @@
 
 Plans a wax-resist egg. You describe the egg, its dividing lines, its motifs and which of your dyes
 cover which. `eggs` fits the motifs into the curved fields, finds a dye order, and prints the steps.
-It also saves an SVG sheet, with four side views and two end views of what to wax before each bath,
-and of the finished egg.
+It also saves an SVG sheet, with four side views and two end views of what to wax or dab at each
+step, and of the finished egg.
 
     stet build -o tmp/eggs
     tmp/eggs designs/rose.egg tmp/rose.svg
@@ -54,6 +54,7 @@ brackets are optional, and go in the order shown.
 | `egg LENGTH by WIDTH [widest 55%]` | `widest` is how far down its length the egg is widest. |
 | `shell NAME COLOR` | The bare egg. A COLOR is `#rrggbb` or a CSS name. |
 | `dye NAME COLOR covers NAME...` | A dye, and the colors that it can go straight over. |
+| `dab NAME...` | One to six dyes that you're willing to dab on. There's at most one such line. |
 | `lines NAME width W [gap 0.4]` | The dividing lines' color, and how far motifs keep from them. |
 | `motif NAME [least 50%]` | Its shapes follow. It's dropped where it would have to shrink below `least`. |
 | `band to N% [in COUNT CUT]` | Bands go from the top tip down to 100%, by tape measure, with a ring between each two. |
@@ -91,16 +92,39 @@ Under a band, `ground NAME...`, `motifs NAME...` and `turns ANGLE...` are dealt 
 rotation, with `-` for no motif. A list with more entries than the band has fields is refused, and
 a `-` counts as an entry. `rows N` repeats a field's motif N times down it. Rows aren't fields.
 
+## Dabs
+
+A dye on the `dab` line can be put on with a toothpick, in place of a bath, if only motifs' shapes
+have its color. It goes on at the last point where the whole egg has a color that it covers, and is
+waxed straight away. With `dab gold` in the design above, the plan begins:
+
+    Dye order: white > red
+    Dabs: gold on white
+
+    1. Wax what stays white.
+       - band 1, flower, shape 2 (dot)
+       - dividing lines
+    2. Dab gold on these and wax them, then dye the egg red.
+       - band 1, flower, shape 1 (petal)
+
+The order has the fewest baths, and then the fewest dabbed dyes, so a listed dye may still be a bath.
+With more than 14 dyes it may have more of either than it needs. On the sheet, a dab's key has two
+swatches: the paint that marks its areas, and then the dye.
+
+If no order works even with dabs, you're told each color and pair that dabbing can't save. If there
+are none, you're told one group that can't be had together, though it could without any one member.
+
 ## What's proved and what's tested
 
 The proofs cover every run that finishes. They don't rule out a panic.
 
 | Proved | Where the proof stops |
 |-|-|
-| Each bath covers the color before it, starting from the shell, and every area's color is in the order. | A shorter order from the unproved search is checked on every call before it's used. Reading your table, and having the fewest baths, are only tested. |
-| Each area is listed for waxing exactly once, while the egg has its color, or never if it takes the final dye. A step's list has one line for each of its areas, and no name twice. | The steps' headings, and that each list is printed under its own, are only tested. |
-| Acting the plan out leaves each area in its color. | That the areas have the places and colors that you chose is only tested. |
-| If the planner says that no order works, none does, even for each color or pair that it names, taken alone. | Putting those colors into words is only tested. |
+| Each bath covers the color before it, starting from the shell, and every area's color is in the order or is dabbed. The steps go through just those baths. | A shorter order from the unproved search is checked on every call before it's used. Reading your table and the `dab` line, and having the fewest baths and dabs, are only tested. |
+| Only a listed dye that isn't in the order is dabbed, only on shapes of its own color, and at the last point where the egg has a color that it covers. | Which areas count as shapes, that the wax comes before the dabs, their order, and the `Dabs:` line, are only tested. |
+| Each area is listed in exactly one step, which dabs and waxes it, or waxes it the first time that the egg has its color. It's in none if it takes the final dye. A step's list has one line for each of its areas, and no name twice. | The steps' headings, and that each list is printed under its own, are only tested. |
+| Acting the plan out, dabs included, leaves each area in its color. | That the areas have the places and colors that you chose is only tested. |
+| If the planner says that no order works, none does, with dabs and any number of dyes, even for each color, pair or group that it names, taken alone. A group could be had without any one member. | Naming every color and pair at fault, naming a group only if there are none, and putting them into words, are only tested. |
 | The size that's chosen for a motif is from `least` to 100%, and passes the test of fit. A motif is shrunk only if 1% more fails that test, and dropped only if its `least` size does. | That the test of fit keeps motifs off the lines and off each other, and passes those that have room, is only tested. |
 | Every shape of a fitted motif is placed with the percent that was chosen. Adding a shrunk or dropped copy to the layout counts it once, under that percent. | That each row of each field gets the right copy, that it measures that percent on the shell, and the printed report, are only tested. |
 | In a design that's planned, no band has more grounds, motifs or turns than it has fields. | Reading the lists and dealing them out, accepting those that aren't too long, and the refusal's words, are only tested. |
@@ -115,8 +139,12 @@ made-up designs: six shapes of egg, every cut, and two lopsided motifs at severa
 - The SVG is read back. At points in the grounds, lines and shapes, each view that faces the point
   has to show the wax and the color that the printed steps put there. Points right at an area's
   edge or a picture's rim aren't looked at, and nor is the shading.
-- The hairline around an area has to stay beside it, a legend has just the paints that its pictures
-  use, and new wax stands out on an egg that has had up to 20 colors.
+- The hairline around an area has to stay beside it, and a legend has just the paints that its
+  pictures use, besides a dab's dye. New wax stands out on an egg that has had up to 20 colors, and
+  on one with six dabs.
+
+The order, and the colors at fault, are compared with a slow model: on every table of three dyes
+with every choice of dabs, and on made-up tables of up to ten. A script tries six dabs among 69 dyes.
 
 Which shapes are hidden is tested on made-up motifs, at widths from 0.1 to 399 mm and any direction
 and turn: shapes that are covered exactly, rims and holes of 0.05 mm, and heaps of dots and lines
