@@ -1,7 +1,11 @@
 # Notes
 
 ## Open questions
-None.
+- A shape that's kept at stylus width can wholly cover an earlier one, as when a dot and the smaller
+  dot on it both become W wide. The ticket doesn't say what then. By rule 9 the covered shape is left
+  out of that copy, and the entry under `Crowded motifs:` doesn't mention it. Should it?
+- Widths are those of the flat motif, at any size. Bending it onto the shell narrows what's far from
+  its center: on a ball 44 mm across, by 1% at 5 mm out and 3% at 10 mm. Should W allow for that?
 
 ## Rules that always hold
 1. Each bath covers the color before it, by my table, starting from the bare shell.
@@ -20,6 +24,8 @@ None.
    works.
 10. A dab goes only on bare shapes of its own color, while the egg has a color that it covers.
 11. Each dabbed area is dabbed once and waxed once, before any further bath, and ends in my color.
+12. No line, curl or dot is laid out narrower than my stylus.
+13. I'm told of just those copies in which a shape was kept from getting thinner.
 
 ## Other rules
 - The order has the fewest baths, then the fewest dabbed dyes, and a tie goes to the dye that's
@@ -50,9 +56,15 @@ None.
   it. A thinner sliver may go either way. Any sliver of a ground shows, and gets its bath.
 - A line or a curl whose points are all the same is flat, and isn't taken as a dot.
 - A crowded motif is shrunk or dropped wherever it is on the egg.
-- A motif is shrunk as a whole, lines included, by whole percents. It sits in the middle of its field
-  or row, or where there's most room if that's a triangle or touches a tip. It's never to one side
-  of a symmetric field.
+- A motif is shrunk as a whole, by whole percents, but its lines, curls and dots stop thinning at my
+  stylus's width. It sits in the middle of its field or row, or where there's most room if that's a
+  triangle or touches a tip. It's never to one side of a symmetric field.
+- A motif is fitted with its fine shapes at stylus width, so it may shrink further, or be dropped,
+  where it wouldn't with no `stylus` line.
+- A shape that's wholly covered once later ones are kept at stylus width is left out of that copy.
+  That's judged with the copy enlarged to the size that I drew it. If it's left out of every copy in
+  a band, no step lists it for that band, and it calls for no bath or dab there.
+- A shape that shrinks to within a trillionth of a millimeter of my stylus's width is exactly that wide.
 - Lines that reach a tip end there in a round dot of their own width.
 - A motif keeps as far from the unseen borders of rows and spaces as from a line's center.
 - Lengths are from 0.1 to 400 mm, and counts from 1 to 360. An egg's width is from a third of its
