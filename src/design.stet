@@ -39,7 +39,7 @@ pub fn Design.has_lines(self) -> Bool {
   @bands.size > 1 or @bands.any(band => band.division.cut is not :spaces)
 }
 
-type Heading = egg | shell | dye | lines | motif | band | dab
+type Heading = egg | shell | dye | lines | motif | band | dab | stylus
 
 // A line that begins with a heading, and those that belong to it.
 data Block { heading: Heading, head: Line, body: List<Line> }
@@ -54,8 +54,9 @@ pub fn read(text: Str) -> Design {
   dye_lines = blocks.filter(block => block.heading is :dye).map(block => block.head)
   var palette = Palette.read(only(blocks, :shell), dye_lines)
   if at_most_one(blocks, :dab) is some(line) { palette.read_dabs(line) }
-  (line_color, spacing) = read_lines(only(blocks, :lines), palette)
-  bands = read_bands(blocks, egg, palette, read_motifs(blocks, palette))
+  stylus = if at_most_one(blocks, :stylus) is some(line) { read_stylus(line) } else { 0.0 }
+  (line_color, spacing) = read_lines(only(blocks, :lines), palette, stylus)
+  bands = read_bands(blocks, egg, palette, read_motifs(blocks, palette, stylus))
   Design { egg, palette, line_color, spacing, bands }
 }
 
@@ -108,10 +109,17 @@ fn read_egg(take line: Line) -> Egg {
   Egg(length, width, widest / 100.0)
 }
 
+// stylus MM
+fn read_stylus(take line: Line) -> F64 {
+  width = line.measure(:length)
+  line.finish()
+  width
+}
+
 // lines COLOR width MM [gap MM]
-fn read_lines(take line: Line, palette: Palette) -> (ColorId, Spacing) {
+fn read_lines(take line: Line, palette: Palette, stylus: F64) -> (ColorId, Spacing) {
   color = read_color(edit line, palette)
-  line_width = read_width(edit line)
+  line_width = read_pen_width(edit line, stylus)
   gap = if line.accept("gap") { line.measure(:length) } else { 0.4 }
   line.finish()
   (color, Spacing { line_width, gap })
@@ -127,8 +135,18 @@ fn read_width(edit line: Line) -> F64 {
   line.measure(:length)
 }
 
+// The width of something that's laid in one stroke of the stylus.
+fn read_pen_width(edit line: Line, stylus: F64) -> F64 {
+  width = read_width(edit line)
+  if width < stylus {
+    fail line.mistake("a width of {width} is finer than the stylus, which lays {stylus}")
+  }
+
+  width
+}
+
 // motif NAME [least N%]
-fn read_motifs(blocks: [Block], palette: Palette) -> List<Motif> {
+fn read_motifs(blocks: [Block], palette: Palette, stylus: F64) -> List<Motif> {
   var motifs = List<Motif>()
   for block in blocks.filter(block => block.heading is :motif) {
     var head = copy block.head
@@ -145,7 +163,7 @@ fn read_motifs(blocks: [Block], palette: Palette) -> List<Motif> {
 
     if block.body.is_empty() { fail head.mistake("this motif has no shapes") }
 
-    motif = Motif { name, least, layers: block.body.map(line => read_layer(line, palette)) }
+    motif = Motif { name, least, layers: block.body.map(line => read_layer(line, palette, stylus)) }
     if motif.find_hidden_layer() is some(at) {
       fail block.body[at].mistake(
         "none of this shape would show: it's flat, or later shapes cover it"
@@ -167,17 +185,17 @@ table Shape | takes: Str {
 }
 
 // SHAPE COLOR X,Y... [width MM] [mirrored] [turn DEGREES] [times N]
-fn read_layer(take line: Line, palette: Palette) -> Layer {
+fn read_layer(take line: Line, palette: Palette, stylus: F64) -> Layer {
   shape = Shape.from_name(line.keyword)
     else fail line.mistake(none_of(Shape.all.map(each => each.name), line.keyword))
   color = read_color(edit line, palette)
   points = line.points()
   figure: Figure = match shape {
     :polygon if points.size >= 3 => :polygon(points)
-    :line if points.size >= 2 => :line(points, read_width(edit line))
-    :dot if points.size == 1 => :dot(points[0], read_width(edit line))
+    :line if points.size >= 2 => :line(points, read_pen_width(edit line, stylus))
+    :dot if points.size == 1 => :dot(points[0], read_pen_width(edit line, stylus))
     :petal if points.size == 2 => :petal(points[0], points[1], read_width(edit line))
-    :curl if points.size == 2 => :curl(points[0], points[1], read_width(edit line))
+    :curl if points.size == 2 => :curl(points[0], points[1], read_pen_width(edit line, stylus))
     else => fail line.mistake("a {shape.name} takes {shape.takes}, written like 3,-1.5")
   }
 

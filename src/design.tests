@@ -94,3 +94,39 @@ test "a dab line names one to six dyes, once each, and there's only one such lin
   expect complaint("lines", "dab red red\nlines") == "4: 'red' is on this line twice"
   expect complaint("lines", "dab red\ndab red\nlines") == "5: there's already a line for 'dab'"
 }
+
+test "a stylus line has one length, and there's only one such line" {
+  expect complaint("lines", "stylus 0.1\nlines") == "none"
+  expect complaint("lines", "stylus\nlines")
+    == "4: expected a length in millimeters, but the line ends"
+  for bad in ["fine", "0.09", "401", "0", "-1", "nan", "0.4mm"] {
+    expect complaint("lines", "stylus {bad}\nlines")
+      == "4: expected a length in millimeters, from 0.1 to 400, but found '{bad}'"
+  }
+
+  expect complaint("lines", "stylus 0.4 mm\nlines") == "4: didn't expect 'mm'"
+  expect complaint("lines", "stylus 0.4\nstylus 0.4\nlines")
+    == "5: there's already a line for 'stylus'"
+}
+
+test "a stylus line counts anywhere that a dye line can be" {
+  next = each("egg 58", "dye red", "motif seed", "band to 25%", "band to 100%", "// end")
+  text = "{sample}\n// end".replace(next, "stylus 0.61\n{next}")
+  at = text.lines().find_where(line => line.starts_with("lines")) else panic("it has that line")
+  expect read(text) fails Mistake { .. }
+  _ = read(text) catch e { expect e.line == at + 1 }
+  expect read(text.replace("0.61", "0.6")).spacing.line_width == 0.6
+}
+
+test "a line, a curl or a dot can't be finer than the stylus, even in a motif that isn't used" {
+  (shape, is_refused) = each(
+    ("line red 0,0 0,3", true),
+    ("curl red 0,3 0,0", true),
+    ("dot red 0,0", true),
+    ("petal red 0,0 0,3", false),
+  )
+  refusal = "5: a width of 0.39 is finer than the stylus, which lays 0.4"
+  expect complaint("lines", "motif spare\n{shape} width 0.39\nstylus 0.4\nlines")
+    == if is_refused { refusal } else { "none" }
+  expect complaint("lines", "motif spare\n{shape} width 0.40\nstylus 0.4\nlines") == "none"
+}

@@ -225,8 +225,12 @@ test "a thin rim gets its bath, and the smallest dot gets its wax" with scenario
 }
 
 // Gives the design an egg and a white shell, on lines 1 and 2.
-fn expect_run(text: Str, expected: CommandResult) {
-  with_design("egg 58 by 44\nshell white #fbf6ea\n{text}", () => {
+fn expect_run(
+  text: Str,
+  expected: CommandResult,
+  opening: Str = "egg 58 by 44\nshell white #fbf6ea",
+) {
+  with_design("{opening}\n{text}", () => {
     expect run_eggs() == expected
     expect (read_file("out.svg") is not none) == (expected.exit_code == 0)
   })
@@ -479,4 +483,58 @@ test "the lines' color can be dabbed only on an egg that has no lines" with scen
   with_design(rival_dyes.replace("lines white", "lines green") + pin, () => {
     expect run_eggs().stdout.starts_with(opening)
   })
+}
+
+const ball = """
+  egg 44 by 44 widest 50%
+  shell white #fbf6ea
+  dye yellow #f7c520 covers white
+  dye green #3f9b4b covers white yellow
+  dye red #c4211d covers white yellow
+  """
+
+test "a curl that's drawn finer than the stylus is refused" with scenarios {
+  text = """
+    stylus 0.4
+    lines white width 0.6
+    motif horn least 40%
+      dot yellow 0,0 width 20
+      curl white 0,5 0,0 width 0.39
+    band to 100% in 4 panels
+      ground red
+      motifs horn
+    """
+  stderr = "eggs: line 10: a width of 0.39 is finer than the stylus, which lays 0.4\n"
+  expect_run(text, CommandResult { exit_code: 2, stderr }, ball)
+}
+
+test "dividing lines that are finer than the stylus are refused" with scenarios {
+  text = """
+    lines white width 0.6
+    stylus 0.7
+    motif sun least 40%
+      dot yellow 0,0 width 20
+      line white 0,-3 0,3 width 1
+    band to 100% in 4 panels
+      ground red
+      motifs sun
+    """
+  stderr = "eggs: line 6: a width of 0.6 is finer than the stylus, which lays 0.7\n"
+  expect_run(text, CommandResult { exit_code: 2, stderr }, ball)
+}
+
+test "a second stylus line is refused" with scenarios {
+  text = """
+    stylus 0.4
+    lines white width 0.6
+    stylus 0.5
+    motif sun least 40%
+      dot yellow 0,0 width 20
+      line white 0,-3 0,3 width 0.6
+    band to 100% in 4 panels
+      ground red
+      motifs sun
+    """
+  stderr = "eggs: line 8: there's already a line for 'stylus'\n"
+  expect_run(text, CommandResult { exit_code: 2, stderr }, ball)
 }
