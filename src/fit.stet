@@ -115,12 +115,15 @@ pub fn Room.fit(self, egg: Egg, motif: Motif, turn: F64, spacing: Spacing) -> Sc
 }
 
 fn Room.holds(self, egg: Egg, motif: Motif, turn: F64, spacing: Spacing, scale: Scale) -> Bool {
+  // Shapes that are kept at stylus width take more room.
+  widened = motif.widened_for(scale)
+
   // No two spots are farther apart than the tips.
-  if motif.reach() * F64(scale) / 100.0 > egg.tip_to_tip() { return false }
+  if widened.reach() * F64(scale) / 100.0 > egg.tip_to_tip() { return false }
 
   // The points that are tried are within a gap of each other, so no line can slip between them.
   margin = spacing.line_width / 2.0 + spacing.gap
-  motif.layers.all(layer => layer.outlines.all(outline => {
+  widened.layers.all(layer => layer.outlines.all(outline => {
     drawn = posed(outline, turn, scale)
     start = @spot_reached(egg, drawn[0])
     if not @contains(start) { return false }

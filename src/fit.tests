@@ -176,3 +176,13 @@ test "a shape ends up on the same side of every line as its motif's center" {
     }
   }
 }
+
+test "a motif is fitted with its fine shapes at stylus width" {
+  // There's 3.025 of room above the middle. The dot's center is at 5, and its edge is 1 beyond.
+  high = motif_of(:dot(vec2(0.0, 5.0), 2.0), 1)
+  expect belt_room().fit(ball, high, 0.0, spacing) == 50
+  expect belt_room().fit(ball, Motif { ..high, stylus: 1.0 }, 0.0, spacing) == 50
+  expect belt_room().fit(ball, Motif { ..high, stylus: 2.0 }, 0.0, spacing) == 40
+  expect belt_room().fit(ball, Motif { ..high, stylus: 2.0, least: 41 }, 0.0, spacing) is none
+  expect belt_room().fit(ball, Motif { ..dot(10.0), stylus: 6.1 }, 0.0, spacing) is none
+}

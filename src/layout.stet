@@ -173,18 +173,18 @@ fn stamp_of(design: Design, room: Room, motif: Motif, turn: F64) -> Stamp {
   claim result.scale == room.fit(design.egg, motif, turn, design.spacing)
   claim match result.scale {
     none => result.layers.is_empty()
-    some(percent) => result.layers.size == motif.layers.size and every at, layer in motif.layers {
-      result.layers[at].size == layer.outlines.size and every nth, outline in layer.outlines {
-        identical(result.layers[at][nth], room.place(design.egg, outline, turn, percent))
+    some(percent) => result.layers.size == motif.layers.size
+      and every at, layer in motif.widened_for(percent).layers {
+        result.layers[at].size == layer.outlines.size and every nth, outline in layer.outlines {
+          identical(result.layers[at][nth], room.place(design.egg, outline, turn, percent))
+        }
       }
-    }
   }
 
   scale = room.fit(design.egg, motif, turn, design.spacing)
     else return Stamp { scale: none, layers: [] }
-  layers = motif.layers.map(
-    layer => layer.outlines.map(outline => room.place(design.egg, outline, turn, scale))
-  )
+  layers = motif.widened_for(scale).layers
+    .map(layer => layer.outlines.map(outline => room.place(design.egg, outline, turn, scale)))
   Stamp { scale, layers }
 }
 

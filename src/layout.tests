@@ -233,3 +233,40 @@ test "a list's last entry changes the egg, or the list is refused for having too
 
   expect lay_out(wanted).areas != lay_out(design_of("{list}{usual}\n{rest}")).areas
 }
+
+test "copies that are kept at stylus width still keep clear of their borders" (
+  seed: u32,
+  cut: Cut,
+) {
+  expect_motifs_apart(Sample.random(seed, cut).with_stylus())
+}
+
+// Whether the area has all of a circle on the shell.
+fn has_circle(egg: Egg, area: Area, center: Spot, width: F64) -> Bool {
+  rim = egg.wrap(
+    center,
+    List.filled_by(24, at => motif.turned(vec2(0.0, width / 2.0), 15.0 * F64(at))),
+  )
+  patches = area.regions.map(spots => spots.map(spot => vec2(spot.around, spot.down)))
+  rim
+    .map(point => egg.spot_at(point))
+    .all(spot => patches.any(corners => model.winding(corners, vec2(spot.around, spot.down)) != 0))
+}
+
+test "on the shell, a shrunk line, curl or dot is as wide as the stylus or as its share" {
+  // Each shape goes through 0,0. A curl is drawn in straight steps, and its eighth ends there.
+  shape = each("line red -3,-2 3,2", "dot red 0,0", "curl red -3.297,4.883 -3.297,0.883")
+  (width, panels) = (each(0.6, 0.9, 1.5), each(4, 8, 12, 20, 40))
+  wanted = design_of(
+    "stylus 0.6\nmotif sun least 1%\ndot blue 0,0 width 20\n{shape} width {width}\n"
+      + "band to 100% in {panels} panels\nmotifs sun"
+  )
+  layout = lay_out(wanted)
+  percent = layout.crowded.keys().first()?.scale else 100
+  expected = max(width * F64(percent) / 100.0, 0.6)
+
+  downs = layout.areas[1].regions[0].map(spot => spot.down).sorted_by(down => down)
+  center = Spot { down: (downs[0] + downs[downs.size - 1]) / 2.0, around: 0.0 }
+  expect has_circle(wanted.egg, layout.areas[2], center, 0.98 * expected)
+  expect not has_circle(wanted.egg, layout.areas[2], center, 1.03 * expected)
+}

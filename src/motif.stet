@@ -20,19 +20,62 @@ pub data Symmetry { is_mirrored: Bool = false, turn: F64 = 0.0, times: Int = 1 }
 
 // One figure with all its copies. The outlines are what's drawn. They cut corners off its dots and
 // round ends, which `discs` has as true circles.
-pub data Layer { name: Text, color: ColorId, outlines: List<Outline>, discs: List<Disc> }
+pub data Layer {
+  name: Text,
+  color: ColorId,
+  figure: Figure,
+  symmetry: Symmetry,
+  outlines: List<Outline>,
+  discs: List<Disc>,
+}
 
 pub fn Layer.new(name: Str, color: ColorId, figure: Figure, symmetry: Symmetry) -> Layer {
   discs = figure.discs().flat_map(disc => symmetry.copies([[disc.center]])
     .map(moved => Disc { ..disc, center: moved[0] }))
-  Layer { name, color, outlines: figure.repeated(symmetry), discs }
+  Layer { name, color, figure, symmetry, outlines: figure.repeated(symmetry), discs }
 }
 
 // A size, as a percentage of the size that was drawn.
 pub type Scale = Int where 1 <= it <= 100
 
-// Later layers lie over earlier ones.
-pub data Motif { name: Text, least: Scale, layers: List<Layer> }
+// Later layers lie over earlier ones. `stylus` is the width that its lines, curls and dots can't
+// shrink below, which is 0 if the design gives none.
+pub data Motif { name: Text, least: Scale, layers: List<Layer>, stylus: F64 = 0.0 }
+
+// A width that shrinks to exactly the stylus's can be rounded to less, but not by this much.
+const rounding = 1e-12
+
+// The motif as it would have to be drawn, for nothing to be finer than the stylus once it's shrunk.
+pub fn Motif.widened_for(self, scale: Scale) -> Motif {
+  layers = @layers.map(layer => {
+    if not layer.figure.is_too_fine(scale, @stylus) { return layer }
+    wider = layer.figure.with_pen_width(@stylus * 100.0 / F64(scale))
+    Layer(layer.name, layer.color, wider, layer.symmetry)
+  })
+
+  Motif { ..self, layers }
+}
+
+fn Figure.is_too_fine(self, scale: Scale, stylus: F64) -> Bool {
+  @pen_width() is some(width) and width * F64(scale) / 100.0 < stylus - rounding
+}
+
+// Polygons and petals are filled in, and have no pen's width.
+fn Figure.pen_width(self) -> F64? {
+  match self {
+    :line(_, width) | :dot(_, width) | :curl(_, _, width) => width
+    :polygon(_) | :petal(_, _, _) => none
+  }
+}
+
+fn Figure.with_pen_width(self, width: F64) -> Figure {
+  match self {
+    :line(points, _) => :line(points, width)
+    :dot(center, _) => :dot(center, width)
+    :curl(start, center, _) => :curl(start, center, width)
+    :polygon(_) | :petal(_, _, _) => self
+  }
+}
 
 // How far the motif extends from its origin.
 pub fn Motif.reach(self) -> F64 {

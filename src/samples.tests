@@ -113,6 +113,20 @@ pub fn Sample.random(seed: Int, cut: Cut) -> Sample {
   panic("nearly every design is refused")
 }
 
+// The same design with a stylus as wide as the hook's line, whatever its dividing lines are.
+pub fn Sample.with_stylus(self) -> Sample {
+  var wanted = copy @design
+  stylus = 2.5 * unit_of(wanted.egg.length)
+  for edit each_band in wanted.bands {
+    for edit entry in each_band.motifs {
+      if edit entry is some(motif) { motif.stylus = stylus }
+    }
+  }
+
+  laid_out = layout.lay_out(wanted)
+  Sample { design: wanted, layout: laid_out }
+}
+
 // `regions` has one for each shape, and `center` is where the motif's 0,0 was put.
 pub data Placed { band: Size, figure: Figure, center: Spot, regions: List<Region> }
 

@@ -434,3 +434,36 @@ test "new wax stands out from the dabs, even if each is the last wax's color" {
     expect contrast(wax_color(shown.design, plan, at), paints) > 0.1
   }
 }
+
+test "a shrunk copy is drawn like one that was drawn small, with its fine shapes at stylus width" {
+  shrunk = """
+    stylus 0.4
+    motif sun least 40%
+      dot gold 0,0 width 20
+      line white 2,-4 2,0 4,2 width 0.6 mirrored
+      curl green 0,8 0,5 width 0.4 turn 10 times 3
+      dot green 0,2 width 0.7
+      dot white 0,-2 width 1.4
+      petal white 6,0 6,4 width 0.3
+      polygon white -6,0 -6.2,4 -6.4,0
+    """
+  small = """
+    motif sun least 100%
+      dot gold 0,0 width 10
+      line white 1,-2 1,0 2,1 width 0.4 mirrored
+      curl green 0,4 0,2.5 width 0.4 turn 10 times 3
+      dot green 0,1 width 0.4
+      dot white 0,-1 width 0.7
+      petal white 3,0 3,2 width 0.15
+      polygon white -3,0 -3.1,2 -3.2,0
+    """
+  expect sheet_of_suns(shrunk) == sheet_of_suns(small)
+  expect sheet_of_suns(shrunk.trim_prefix("stylus 0.4")) != sheet_of_suns(small)
+}
+
+// There's room for a sun that's 10 across.
+fn sheet_of_suns(sun: Str) -> Text {
+  opening = samples.opening((44, 44, 50), "white width 0.6")
+  shown = Sample.of("{opening}{sun}\nband to 100% in 12 panels\nground black\nmotifs sun")
+  draw(shown.design, Plan(shown.design.palette.dyes, shown.layout.areas))
+}
