@@ -14,7 +14,13 @@ pub data Area { name: Text, color: ColorId, regions: List<Region>, kind: AreaKin
 pub type AreaKind = ground | shape | lines
 
 // Copies of a motif that didn't fit as they were drawn. `scale` is none if they were dropped.
-pub data Crowding { band: Int, row: Int?, motif: Text, scale: Scale? }
+pub data Crowding {
+  band: Int,
+  row: Int?,
+  motif: Text,
+  scale: Scale?,
+  is_widened: Bool = false,  // Some shape was kept at stylus width.
+}
 
 pub type Layout {
   pub readonly areas: List<Area> = [],  // Later areas lie over earlier ones.
@@ -136,12 +142,21 @@ fn Layout.add_stamp(edit self, stamp: Stamp, motif: Motif, band: Int, row: Int?,
   // changes.
   claim every key: Crowding {
     (@crowded.get(key) else 0) - ((old @crowded).get(key) else 0) == Int(
-      stamp.scale != 100 and key == Crowding { band, row, motif: motif.name, scale: stamp.scale }
+      stamp.scale != 100
+        and key == Crowding {
+          band,
+          row,
+          motif: motif.name,
+          scale: stamp.scale,
+          is_widened: stamp.scale is some(percent) and motif.is_widened_for(percent),
+        }
     )
   }
 
   if stamp.scale != 100 {
-    @crowded.get_or_insert(Crowding { band, row, motif: motif.name, scale: stamp.scale }, 0) += 1
+    is_widened = stamp.scale is some(scale) and motif.is_widened_for(scale)
+    crowding = Crowding { band, row, motif: motif.name, scale: stamp.scale, is_widened }
+    @crowded.get_or_insert(crowding, 0) += 1
   }
 
   for at, regions in stamp.layers {

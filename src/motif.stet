@@ -56,6 +56,11 @@ pub fn Motif.widened_for(self, scale: Scale) -> Motif {
   Motif { ..self, layers }
 }
 
+// Whether a copy of this size has a shape that's kept from getting thinner.
+pub fn Motif.is_widened_for(self, scale: Scale) -> Bool {
+  @layers.any(layer => layer.figure.is_too_fine(scale, @stylus))
+}
+
 fn Figure.is_too_fine(self, scale: Scale, stylus: F64) -> Bool {
   @pen_width() is some(width) and width * F64(scale) / 100.0 < stylus - rounding
 }

@@ -46,3 +46,13 @@ test "a layer shows even if its own edge is covered" {
   corners: List<Flat> = [origin, vec2(5.0, 0.0), vec2(0.0, 5.0)]
   expect stack([:polygon(corners), :line(corners + [origin], 0.5)]).find_hidden_layer() is none
 }
+
+test "a width that shrinks to exactly the stylus's isn't too fine, however it's rounded" {
+  for hundredths in 10..=40_000 {
+    dot = Figure.dot(origin, F64(hundredths) / 100.0)
+    for scale in 1..=100 {
+      exact = F64(hundredths * scale) / 10_000.0
+      expect not dot.is_too_fine(scale, exact) and dot.is_too_fine(scale, exact + 1e-11)
+    }
+  }
+}

@@ -64,7 +64,8 @@ pub fn crowding(crowded: Map<Crowding, Int>) -> Text {
   for each, count in crowded {
     row = if each.row is some(number) { ", row {number}" } else { "" }
     fate = if each.scale is some(scale) { "shrunk to {scale}%" } else { "dropped" }
-    text.add("   - band {each.band}{row}, {each.motif}: {count} {fate}\n")
+    ending = if each.is_widened { ", fine shapes kept at stylus width" } else { "" }
+    text.add("   - band {each.band}{row}, {each.motif}: {count} {fate}{ending}\n")
   }
 
   text

@@ -1,5 +1,6 @@
 import ./fields { Cut }
 import ./model
+import ./motif { Motif }
 import ./samples { Sample }
 
 // Goes through every row of every field, and measures the motif that's there.
@@ -24,7 +25,7 @@ fn crowding_seen(sample: Sample) -> List<Text> {
           some(100) => {}
           some(percent) => {
             expect motif.least <= percent < 100
-            counts.increment((label, "shrunk to {percent}%"))
+            counts.increment((label, "shrunk to {percent}%{ending_for(motif, percent)}"))
           }
           none => counts.increment((label, "dropped"))
         }
@@ -33,6 +34,12 @@ fn crowding_seen(sample: Sample) -> List<Text> {
   }
 
   counts.map(((label, fate), count) => "   - {label}: {count} {fate}")
+}
+
+// A sample's stylus is as wide as the hook's line, and 62.5% as wide as the flag's dot.
+fn ending_for(drawn: Motif, percent: Int) -> Str {
+  is_kept = drawn.stylus > 0.0 and (drawn.name == "hook" or percent <= 62)
+  if is_kept { ", fine shapes kept at stylus width" } else { "" }
 }
 
 fn expect_crowding_told(sample: Sample) {
@@ -50,4 +57,8 @@ test "the percent and the count that are reported for a row are what's drawn the
 
 test "copies in one row that shrink by different amounts are each reported" {
   expect_crowding_told(Sample.mixed(each(Cut.all)))
+}
+
+test "just the copies that have a shape at stylus width are reported so" (seed: u32, cut: Cut) {
+  expect_crowding_told(Sample.random(seed, cut).with_stylus())
 }
