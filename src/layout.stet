@@ -48,6 +48,10 @@ pub fn lay_out(design: Design) -> Layout {
     layout.add_motifs(design, band, index + 1)
   }
 
+  // A shape that's covered in its first copy may show in a later one, so until now its area has
+  // held its place under the shapes that lie over it.
+  layout.areas.retain(area => not area.regions.is_empty())
+
   lines = dividing_lines(design, design.spacing.line_width)
   if not lines.is_empty() {
     layout.add(Area {
@@ -115,7 +119,8 @@ fn Layout.add_grounds(edit self, design: Design, band: Band, number: Int) {
   }
 }
 
-// A motif as it was fitted into one row of a field. It has no layers if it was dropped.
+// A motif as it was fitted into one row of a field. It has no layers if it was dropped, and a layer
+// has no regions if it was covered.
 data Stamp { scale: Scale?, layers: List<List<Region>> }
 
 fn Layout.add_motifs(edit self, design: Design, band: Band, number: Int) {
@@ -184,22 +189,28 @@ fn rooms_of(egg: Egg, band: Band, field: Field) -> List<Room> {
 }
 
 fn stamp_of(design: Design, room: Room, motif: Motif, turn: F64) -> Stamp {
-  // The size that's reported is the one that was fitted, and every shape is placed at that size.
+  // The size that's reported is the one that was fitted, and every shape that shows is placed at
+  // that size.
   claim result.scale == room.fit(design.egg, motif, turn, design.spacing)
   claim match result.scale {
     none => result.layers.is_empty()
     some(percent) => result.layers.size == motif.layers.size
       and every at, layer in motif.widened_for(percent).layers {
-        result.layers[at].size == layer.outlines.size and every nth, outline in layer.outlines {
-          identical(result.layers[at][nth], room.place(design.egg, outline, turn, percent))
+        if motif.covered_layers(percent).has(at) {
+          result.layers[at].is_empty()
+        } else {
+          result.layers[at].size == layer.outlines.size and every nth, outline in layer.outlines {
+            identical(result.layers[at][nth], room.place(design.egg, outline, turn, percent))
+          }
         }
       }
   }
 
   scale = room.fit(design.egg, motif, turn, design.spacing)
     else return Stamp { scale: none, layers: [] }
-  layers = motif.widened_for(scale).layers
+  var layers = motif.widened_for(scale).layers
     .map(layer => layer.outlines.map(outline => room.place(design.egg, outline, turn, scale)))
+  for at in motif.covered_layers(scale) { layers[at] = [] }
   Stamp { scale, layers }
 }
 

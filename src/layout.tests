@@ -270,3 +270,40 @@ test "on the shell, a shrunk line, curl or dot is as wide as the stylus or as it
   expect has_circle(wanted.egg, layout.areas[2], center, 0.98 * expected)
   expect not has_circle(wanted.egg, layout.areas[2], center, 1.03 * expected)
 }
+
+test "a shape that's covered in only the first rows stays under the later shapes in the others" {
+  eye = "stylus 0.6\nmotif eye least 1%\ndot blue 0,0 width 8\ndot red 0,0 width 1\ndot white 0,0 width 0.6"
+  layout = lay_out(design_of("{eye}\nband to 50% in 8 panels\nmotifs eye\nrows 4\nband to 100%"))
+  expect layout.crowded.keys().filter(key => (key.scale else 0) <= 60).map(key => key.row) == [1]
+  shapes = layout.areas.filter(area => area.kind is :shape)
+  expect shapes.map(area => "{area.name} x{area.regions.size}") == [
+    "band 1, eye, shape 1 (dot) x32",
+    "band 1, eye, shape 2 (dot) x24",
+    "band 1, eye, shape 3 (dot) x32",
+  ]
+}
+
+type Panels = Int where 4 <= it <= 40
+
+test "of nested dots, just those that come out wider than the next are laid out" (
+  steps: [u8; 4],
+  panels: Panels,
+) {
+  var tenths: List<Int> = [6]
+  for step in steps { tenths.insert(0, tenths[0] + 1 + Int(step % 8)) }
+  tenths.insert(0, 200)
+  dots = tenths.map(width => "dot red 0,0 width {F64(width) / 10.0}\n").join("")
+  layout = lay_out(
+    design_of("stylus 0.6\nmotif eye least 1%\n{dots}band to 100% in {panels} panels\nmotifs eye")
+  )
+  percent = layout.crowded.keys().first()?.scale else 100
+  microns = tenths.map(width => max(width * percent, 600)) + [0]
+  for at in 0..tenths.size {
+    is_laid = layout.areas.any(area => area.name == "band 1, eye, shape {at + 1} (dot)")
+
+    // A rim that would be under 0.05 mm at full size may go either way.
+    extra = microns[at] - microns[at + 1]
+    if extra == 0 { expect not is_laid }
+    if extra >= percent { expect is_laid }
+  }
+}

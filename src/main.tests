@@ -720,3 +720,44 @@ test "with no stylus line, a line thins with its motif" with scenarios {
     """
   expect_run(text, CommandResult { stdout }, ball)
 }
+
+// At 50% the white dot is kept 0.4 wide, and so is the green one under it.
+const eye = """
+  stylus 0.4
+  lines white width 0.6
+  motif eye least 10%
+    dot yellow 0,0 width 20
+    dot green 0,0 width 0.7
+    dot white 0,0 width 0.4
+  band to 100% in 12 panels
+    ground red
+    motifs eye
+  """
+
+test "a shape that's covered by one at stylus width costs no bath or dab, and spoils no order"
+    with scenarios {
+  stdout = """
+    Dye order: white > yellow > red
+
+    1. Wax what stays white, then dye the egg yellow.
+       - band 1, eye, shape 3 (dot)
+       - dividing lines
+    2. Wax what stays yellow, then dye the egg red.
+       - band 1, eye, shape 1 (dot)
+    3. Melt the wax off. Whatever was left bare is red.
+
+    Crowded motifs:
+       - band 1, eye: 12 shrunk to 50%, fine shapes kept at stylus width
+
+    """
+
+  // Red can't cover green, or it can, or green can be dabbed.
+  opening = ball + each("", " green", "\ndab green")
+  expect_run(eye.replace("0.7", each("0.7", "0.8")), CommandResult { stdout }, opening)
+}
+
+test "a shape that still has a rim in some copy needs its color" with scenarios {
+  text = each(eye.replace("0.7", "0.9"), eye.replace("12 panels", "6 panels") + "\nrows 3")
+  stderr = "eggs: no dye order works: neither green nor red can come after the other\n"
+  expect_run(text, CommandResult { exit_code: 1, stderr }, ball)
+}

@@ -193,17 +193,27 @@ pub fn subdivided(outline: [Flat], spacing: F64) -> Outline {
 
 // Finds a layer that has no area of its own, since it's flat or later layers cover all of it. Such
 // a layer could call for a bath that leaves no trace.
-pub fn Motif.find_hidden_layer(self) -> Size? {
+pub fn Motif.find_hidden_layer(self) -> Size? { @hidden_layers(most: 1).first() }
+
+// The layers that are lost, in a copy of this size, under later ones that are kept at stylus width.
+pub fn Motif.covered_layers(self, scale: Scale) -> List<Size> {
+  top = @layers.find_last_where(layer => layer.figure.is_too_fine(scale, @stylus)) else return []
+  @widened_for(scale).hidden_layers(most: top).filter(at => at < top)
+}
+
+// Finds the first `most` of them. It's slow to make sure of each, so a refusal asks for just one.
+fn Motif.hidden_layers(self, most: Size) -> List<Size> {
   pieces = @layers.flat_map(
     layer => layer.discs.map(Piece.of_disc)
       + layer.outlines.map(outline => Piece.of_outline(outline))
   )
-  var start = 0
+  var hidden = List<Size>(), start = 0
   for at, layer in @layers {
+    if hidden.size == most { break }
     end = start + layer.discs.size + layer.outlines.size
-    if not cover.shows(pieces[start..end], pieces[end..]) { return at }
+    if not cover.shows(pieces[start..end], pieces[end..]) { hidden.push(at) }
     start = end
   }
 
-  none
+  hidden
 }

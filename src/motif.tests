@@ -56,3 +56,18 @@ test "a width that shrinks to exactly the stylus's isn't too fine, however it's 
     }
   }
 }
+
+test "lines at stylus width can cover a petal or a polygon between them" {
+  (bottom, top, aside) = (vec2(0.0, -3.0), vec2(0.0, 3.0), vec2(0.4, 0.0))
+  between = each(Figure.petal(bottom, top, 1.0), Figure.polygon([bottom, top, aside]))
+  rails: List<Figure> = [
+    :line([bottom - aside, top - aside], 0.4),
+    :line([bottom + aside, top + aside], 0.4),
+  ]
+  under = Motif { ..stack([between] + rails), stylus: 0.4 }
+  expect under.covered_layers(100) == [] and under.covered_layers(54) == []
+  expect under.covered_layers(50) == [0] and under.covered_layers(20) == [0]
+
+  // However small it gets, it isn't lost if it's on top.
+  expect Motif { ..stack(rails + [between]), stylus: 0.4 }.covered_layers(1) == []
+}
