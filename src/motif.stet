@@ -47,17 +47,39 @@ const rounding = 1e-12
 
 // The motif as it would have to be drawn, for nothing to be finer than the stylus once it's shrunk.
 pub fn Motif.widened_for(self, scale: Scale) -> Motif {
-  layers = @layers.map(layer => {
-    if not layer.figure.is_too_fine(scale, @stylus) { return layer }
-    wider = layer.figure.with_pen_width(@stylus * 100.0 / F64(scale))
-    Layer(layer.name, layer.color, wider, layer.symmetry)
-  })
+  claim result.layers.size == @layers.size and every at, layer in @layers {
+    identical(result.layers[at], layer.widened_for(scale, @stylus))
+  }
 
-  Motif { ..self, layers }
+  Motif { ..self, layers: @layers.map(layer => layer.widened_for(scale, @stylus)) }
 }
+
+fn Layer.widened_for(self, scale: Scale, stylus: F64) -> Layer {
+  // Once it's shrunk it's never finer than the stylus, and it's been widened only up to that.
+  claim if @figure.pen_width() is some(drawn) and is_width(drawn) and is_width(stylus) {
+    result.figure.pen_width() is some(width)
+      and width * F64(scale) / 100.0 >= stylus - 1e-9
+      and (width == drawn or width * F64(scale) / 100.0 <= stylus + 1e-9)
+      and (width > drawn) == @figure.is_too_fine(scale, stylus)
+  }
+
+  claim if @figure.is_too_fine(scale, stylus) {
+    @figure is :line(_, _) | :dot(_, _) | :curl(_, _, _)
+      and identical(result.outlines, result.figure.repeated(@symmetry))
+  } else {
+    identical(result, self)
+  }
+
+  if not @figure.is_too_fine(scale, stylus) { return self }
+  Layer(@name, @color, @figure.with_pen_width(stylus * 100.0 / F64(scale)), @symmetry)
+}
+
+spec fn is_width(millimeters: F64) -> Bool { 0.0 <= millimeters <= 400.0 }
 
 // Whether a copy of this size has a shape that's kept from getting thinner.
 pub fn Motif.is_widened_for(self, scale: Scale) -> Bool {
+  claim result == any layer in @layers { layer.figure.is_too_fine(scale, @stylus) }
+
   @layers.any(layer => layer.figure.is_too_fine(scale, @stylus))
 }
 
@@ -197,6 +219,10 @@ pub fn Motif.find_hidden_layer(self) -> Size? { @hidden_layers(most: 1).first() 
 
 // The layers that are lost, in a copy of this size, under later ones that are kept at stylus width.
 pub fn Motif.covered_layers(self, scale: Scale) -> List<Size> {
+  claim every at in result {
+    any later in at + 1..@layers.size { @layers[later].figure.is_too_fine(scale, @stylus) }
+  }
+
   top = @layers.find_last_where(layer => layer.figure.is_too_fine(scale, @stylus)) else return []
   @widened_for(scale).hidden_layers(most: top).filter(at => at < top)
 }
