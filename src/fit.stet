@@ -115,15 +115,28 @@ pub fn Room.fit(self, egg: Egg, motif: Motif, turn: F64, spacing: Spacing) -> Sc
 }
 
 fn Room.holds(self, egg: Egg, motif: Motif, turn: F64, spacing: Spacing, scale: Scale) -> Bool {
-  // Shapes that are kept at stylus width take more room.
-  widened = motif.widened_for(scale)
+  // Shapes that are kept at stylus width take more room. The test only saves copying a busy motif.
+  if motif.is_widened_for(scale) {
+    @holds_outlines(egg, motif.widened_for(scale), turn, spacing, scale)
+  } else {
+    @holds_outlines(egg, motif, turn, spacing, scale)
+  }
+}
 
+fn Room.holds_outlines(
+  self,
+  egg: Egg,
+  motif: Motif,
+  turn: F64,
+  spacing: Spacing,
+  scale: Scale,
+) -> Bool {
   // No two spots are farther apart than the tips.
-  if widened.reach() * F64(scale) / 100.0 > egg.tip_to_tip() { return false }
+  if motif.reach() * F64(scale) / 100.0 > egg.tip_to_tip() { return false }
 
   // The points that are tried are within a gap of each other, so no line can slip between them.
   margin = spacing.line_width / 2.0 + spacing.gap
-  widened.layers.all(layer => layer.outlines.all(outline => {
+  motif.layers.all(layer => layer.outlines.all(outline => {
     drawn = posed(outline, turn, scale)
     start = @spot_reached(egg, drawn[0])
     if not @contains(start) { return false }
