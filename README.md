@@ -55,6 +55,7 @@ brackets are optional, and go in the order shown.
 | `shell NAME COLOR` | The bare egg. A COLOR is `#rrggbb` or a CSS name. |
 | `dye NAME COLOR covers NAME...` | A dye, and the colors that it can go straight over. |
 | `dab NAME...` | One to six dyes that you're willing to dab on. There's at most one such line. |
+| `stylus W` | The finest line of wax that you can lay. There's at most one such line. |
 | `lines NAME width W [gap 0.4]` | The dividing lines' color, and how far motifs keep from them. |
 | `motif NAME [least 50%]` | Its shapes follow. It's dropped where it would have to shrink below `least`. |
 | `band to N% [in COUNT CUT]` | Bands go from the top tip down to 100%, by tape measure, with a ring between each two. |
@@ -114,6 +115,22 @@ swatches: the paint that marks its areas, and then the dye.
 If no order works even with dabs, you're told each color and pair that dabbing can't save. If there
 are none, you're told one group that can't be had together, though it could without any one member.
 
+## Your stylus
+
+With a `stylus W` line, a design is refused if its `lines`, or any `line`, `curl` or `dot`, is less
+than W wide. In a shrunk copy of a motif, those shapes stop thinning at W, though their points still
+move in. Petals and polygons shrink as usual. With `stylus 0.6` in the design above, and the dot's
+width changed to 1.2, the last entry is:
+
+       - band 1, row 8, flower: 10 shrunk to 40%, fine shapes kept at stylus width
+
+A shape that shrinks to exactly W doesn't call for that ending. The wider shapes have to fit too, so
+a motif may shrink further than it did, or be dropped. If they wholly cover an earlier shape, it's
+left out of that copy, and calls for no bath or dab there.
+
+Widths are those of the flat motif. Bending it onto the shell narrows what's far from its center: on
+a ball 44 mm across, by up to 1% at 5 mm out, and about 3% at 10 mm.
+
 ## What's proved and what's tested
 
 The proofs cover every run that finishes. They don't rule out a panic.
@@ -126,7 +143,8 @@ The proofs cover every run that finishes. They don't rule out a panic.
 | Acting the plan out, dabs included, leaves each area in its color. | That the areas have the places and colors that you chose is only tested. |
 | If the planner says that no order works, none does, with dabs and any number of dyes, even for each color, pair or group that it names, taken alone. A group could be had without any one member. | Naming every color and pair at fault, naming a group only if there are none, and putting them into words, are only tested. |
 | The size that's chosen for a motif is from `least` to 100%, and passes the test of fit. A motif is shrunk only if 1% more fails that test, and dropped only if its `least` size does. | That the test of fit keeps motifs off the lines and off each other, and passes those that have room, is only tested. |
-| Every shape of a fitted motif is placed with the percent that was chosen. Adding a shrunk or dropped copy to the layout counts it once, under that percent. | That each row of each field gets the right copy, that it measures that percent on the shell, and the printed report, are only tested. |
+| Every shape of a fitted motif is placed with the percent that was chosen, unless it's left out as covered. That happens only if a later shape was kept at stylus width. Adding a shrunk or dropped copy to the layout counts it once, under that percent. | Which shapes are covered, that each row of each field gets the right copy, that it measures that percent on the shell, and the printed report, are only tested. |
+| The width that a copy's line, curl or dot is given is at least the stylus's, to a billionth of a millimeter, and is raised no further than that. Other shapes aren't widened. A shrunk copy is counted as having fine shapes just if some width was raised. | Reading the `stylus` line and its refusals, that a widened shape keeps its points and measures that width on the shell and the sheet, that exactly W isn't raised, and the entry's ending, are only tested. |
 | In a design that's planned, no band has more grounds, motifs or turns than it has fields. | Reading the lists and dealing them out, accepting those that aren't too long, and the refusal's words, are only tested. |
 | No file is changed unless a plan was found. | What's on the sheet is only tested. That it isn't the design's own file is checked on every run. |
 
@@ -142,6 +160,9 @@ made-up designs: six shapes of egg, every cut, and two lopsided motifs at severa
 - The hairline around an area has to stay beside it, and a legend has just the paints that its
   pictures use, besides a dab's dye. New wax stands out on an egg that has had up to 20 colors, and
   on one with six dabs.
+
+Keeping clear of the lines, and the report, are tested on those designs with a stylus too. One sheet
+of shrunk copies has to equal that of the same motif drawn small, with its fine shapes W wide.
 
 The order, and the colors at fault, are compared with a slow model: on every table of three dyes
 with every choice of dabs, and on made-up tables of up to ten. A script tries six dabs among 69 dyes.
