@@ -1,0 +1,61 @@
+# Reviews
+
+## 2027-01-08, after the stylus ticket
+I read all the code and ran the built program. I found one bug.
+
+### Bug: with a stylus, a motif is dropped where it fits well above its `least`
+
+    egg 58 by 44
+    shell white #fff
+    dye red #c00 covers white
+    stylus 0.6
+    lines white width 0.6
+    motif seed least 20%
+      dot red 0,-3 width 1
+    band to 20% in 36 panels
+      motifs seed
+      rows 2
+    band to 100%
+
+**The right answer** is `Dye order: white > red`, with `band 1, row 2, seed: 36 shrunk to 80%`.
+README.md says that a motif is dropped "where it would have to shrink below `least`", and this one
+needn't. The program itself gives that answer if `least` is raised to 30%, or if the `stylus` line
+is taken out. At 80% the dot is 0.8 mm wide, so the stylus has nothing to widen.
+
+**The program** prints `band 1, row 2, seed: 36 dropped`, and "The egg stays white, so it needs no
+wax and no dye", and exits with 0. So allowing more shrinking loses the motif and its bath.
+
+It happens with the default `least` too: in 38 panels, row 2 is dropped with no `least`, and shrunk
+to 62% with `least 60%`. A `line red 0,-3 0,-6 width 0.6` shows it as well. Every case that I saw
+had a stylus, a narrow row near a tip, and a motif drawn to one side of 0,0.
+
+### For the owner to decide
+README.md or NOTES.md allows each of these, but they could hurt.
+1. **Lines come out well under W on a hen's egg, with no warning.** The notes give 3% at 10 mm, on a
+   ball. On the top tip of `egg 58 by 44`, a dot on the sheet is 7% narrower at 10 mm out, 20% at
+   20 mm and 34% at 30 mm. With `stylus 0.6`, put `line red 0,2 0,50 width 0.6 times 4` on an
+   undivided `band to 45%`. The plan says "shrunk to 70%, fine shapes kept at stylus width", and the
+   sheet's lines taper to about 0.35 mm. The ticket says that none is laid out narrower than the
+   stylus. Should W hold on the shell?
+2. **A rim that's too thin to see can cost a bath, or the whole plan.** With `stylus 0.6`, take
+   `dot red 0,0 width 1.6` under `dot white 0,0 width 0.8`, on a black ground. At 37% the red dot is
+   left out. At 39% it leaves a rim of 0.012 mm, and the order gains a red bath. If neither red nor
+   black covers the other, no order works. Should a rim be judged at the size that it's laid out?
+3. **A color can vanish without a word.** At 37% above, the egg has no red at all, and the entry
+   says only "fine shapes kept at stylus width". This is the first open question in NOTES.md.
+4. **A second design is overwritten if it's given as the sheet.** In a copy of designs/,
+   `eggs *.egg` replaced triangles.egg with an SVG, and exited with 0. Should a file that isn't an
+   SVG be refused?
+
+### Tried, with nothing found
+- 4,000 random designs, with eggs of 5 to 400 mm, every cut and shape, dabs and styluses: no panic,
+  no NaN on a sheet, and no run over 5 s.
+- 3,000 random tables of up to seven dyes, with dabs, against a separate search: the same orders,
+  ties included, and the same verdicts that none works.
+- The stylus's refusals and their line numbers.
+- Names with XML's own characters, Cyrillic, control characters and keywords; CRLF; and rose.egg cut
+  short at every byte.
+- The sheet as a link to the design, in a missing folder or on a device; a full standard output; a
+  piped design; and a sheet given as the design.
+- A sheet in a browser, against its plan, with a dab, curls at stylus width and shapes over a tip.
+- 720 places for a motif with 96 strokes, half of which the stylus covers: 2 s.
