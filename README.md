@@ -129,24 +129,38 @@ a motif may shrink further than it did, or be dropped. If they wholly cover an e
 left out of that copy, and calls for no bath or dab there.
 
 Widths are those of the flat motif. Bending it onto the shell narrows what's far from its center: on
-a ball 44 mm across, by up to 1% at 5 mm out, and about 3% at 10 mm.
+a ball 44 mm across, by up to 1% at 5 mm out, and about 3% at 10 mm. A tip narrows it more: on the
+top of a 58 by 44 egg, by about 7% at 10 mm out, and 20% at 20 mm.
 
 ## What's proved and what's tested
 
 The proofs cover every run that finishes. They don't rule out a panic.
 
-| Proved | Where the proof stops |
+The rules below are proved of the plan that the program works out. What comes before and after that
+is only tested: reading your design, giving each area the place and color that you chose, wording
+the steps and messages, and drawing the sheet. An area is a ground, one shape of a motif in a band,
+or the dividing lines.
+
+| Proved | Only tested |
 |-|-|
-| Each bath covers the color before it, starting from the shell, and every area's color is in the order or is dabbed. The steps go through just those baths. | A shorter order from the unproved search is checked on every call before it's used. Reading your table and the `dab` line, and having the fewest baths and dabs, are only tested. |
-| Only a listed dye that isn't in the order is dabbed, only on shapes of its own color, and at the last point where the egg has a color that it covers. | Which areas count as shapes, that the wax comes before the dabs, their order, and the `Dabs:` line, are only tested. |
-| Each area is listed in exactly one step, which dabs and waxes it, or waxes it the first time that the egg has its color. It's in none if it takes the final dye. A step's list has one line for each of its areas, and no name twice. | The steps' headings, and that each list is printed under its own, are only tested. |
-| Acting the plan out, dabs included, leaves each area in its color. | That the areas have the places and colors that you chose is only tested. |
-| If the planner says that no order works, none does, with dabs and any number of dyes, even for each color, pair or group that it names, taken alone. A group could be had without any one member. | Naming every color and pair at fault, naming a group only if there are none, and putting them into words, are only tested. |
-| The size that's chosen for a motif is from `least` to 100%, and passes the test of fit. A motif is shrunk only if 1% more fails that test, and dropped only if its `least` size does. | That the test of fit keeps motifs off the lines and off each other, and passes those that have room, is only tested. |
-| Every shape of a fitted motif is placed with the percent that was chosen, unless it's left out as covered. That happens only if a later shape was kept at stylus width. Adding a shrunk or dropped copy to the layout counts it once, under that percent. | Which shapes are covered, that each row of each field gets the right copy, that it measures that percent on the shell, and the printed report, are only tested. |
-| The width that a copy's line, curl or dot is given is at least the stylus's, to a billionth of a millimeter, and is raised no further than that. Other shapes aren't widened. A shrunk copy is counted as having fine shapes just if some width was raised. | Reading the `stylus` line and its refusals, that a widened shape keeps its points and measures that width on the shell and the sheet, that exactly W isn't raised, and the entry's ending, are only tested. |
-| In a design that's planned, no band has more grounds, motifs or turns than it has fields. | Reading the lists and dealing them out, accepting those that aren't too long, and the refusal's words, are only tested. |
-| No file is changed unless a plan was found. | What's on the sheet is only tested. That it isn't the design's own file is checked on every run. |
+| Each bath covers the color before it, starting from the shell, and the steps go through just those baths. (The search for a shorter order isn't proved, so its answer is checked on every call.) | That the order has the fewest baths and dabs. |
+| A dye is dabbed only if it's on the `dab` line and isn't a bath. It goes only on shapes of its own color, at the last point where the egg has a color that it covers. | Which areas count as shapes, that you wax before you dab, and the order of the dabs. |
+| An area that takes the final dye is never waxed. Any other is listed in just one step: the one that dabs it, or else the first in which the egg has its color. No step lists a name twice. | That each list is printed under its own step's heading. |
+| Following the steps, dabs included, leaves each area in its color. | |
+| If you're told that no order works, none does, with dabs and any number of dyes. Each color, pair or group that's named is impossible by itself, and a group could be had without any one member. | That every color and pair at fault is named, and a group only if there are none. |
+| A motif's size is from `least` to 100%, and passes the program's test of fit. It's shrunk only if 1% more fails that test, and dropped only if both its full size and its `least` size fail. | That the test of fit keeps motifs off the lines and off each other, and passes those that have room. |
+| Every shape in a copy is placed at that copy's size, or is left out as covered. It's left out only if a later shape was kept at stylus width. | Which shapes are covered, that each row of each field gets the right copy, and the size that it measures on the shell. |
+| In the flat motif, a copy's lines, curls and dots are at least as wide as your stylus, to a billionth of a millimeter. None is widened beyond that, and no other shape is widened. | That a design with finer widths is refused, that a widened shape keeps its points, and that one of exactly W is left alone. |
+| A shrunk or dropped copy is counted once for `Crowded motifs:`, under its own size. A shrunk one is marked as having fine shapes just if one of them was widened. | That every copy is handed on to be counted. |
+| A design is never planned if a band has more grounds, motifs or turns than fields. | Dealing the lists out, and accepting those that aren't too long. |
+| No file is changed unless a plan was found. (That the sheet isn't the design's own file is checked on every run.) | |
+
+Two things that you might expect from those rules don't always hold. REVIEWS.md has examples.
+- A motif should be dropped only where it would have to shrink below `least`. With a stylus, one
+  that's drawn to one side of 0,0 can be dropped though a size between `least` and 100% would fit.
+- No line, curl or dot should be narrower than your stylus. On the shell and the sheet, one that's
+  far from its motif's center can be, and you aren't told. Only those near the center are measured
+  by the tests.
 
 Nothing about the geometry or the pictures is proved. Besides fixed examples, they're tested on
 made-up designs: six shapes of egg, every cut, and two lopsided motifs at several turns.
