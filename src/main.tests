@@ -761,3 +761,34 @@ test "a shape that still has a rim in some copy needs its color" with scenarios 
   stderr = "eggs: no dye order works: neither green nor red can come after the other\n"
   expect_run(text, CommandResult { exit_code: 1, stderr }, ball)
 }
+
+const red_on_white = """
+  egg 58 by 44
+  shell white #fff
+  dye red #c00 covers white
+  lines white width 0.6
+
+  """
+
+test "a second design isn't replaced by a sheet, and an old sheet is" with scenarios {
+  second = "{red_on_white}band to 50%\nband to 100%\nground red"
+  stderr = "eggs: \"b.egg\" already exists, and only a file whose name ends in .svg is replaced\n"
+  stdout = """
+    Dye order: white > red
+
+    1. Wax what stays white, then dye the egg red.
+       - band 1, white ground
+       - dividing lines
+    2. Melt the wax off. Whatever was left bare is red.
+
+    """
+  with_design("{red_on_white}band to 100% in 8 panels\nground red", () => {
+    scenarios.write_file("b.egg", second)
+    expect run_command("in.egg b.egg") == CommandResult { exit_code: 2, stderr }
+    expect read_file("b.egg") == second
+
+    scenarios.write_file("old.SVG", "<svg></svg>")
+    expect run_command("b.egg old.SVG") == CommandResult { stdout }
+    expect read_file("old.SVG") is some(svg) and svg.contains("dye the egg red")
+  })
+}
