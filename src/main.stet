@@ -15,6 +15,16 @@ import ./words { Mistake }
 claim before io.save(_, _, _) { Plan.new returned _ }
 claim never uses files except [files.read, io.save]
 
+// No existing file is replaced unless it was named as an .svg sheet.
+claim before io.save(path, _, _) {
+  path.display().lower_ascii().ends_with(".svg")
+    or output_devices.has(path.display())
+    or (last io.stat(path) returned found and found?.kind != :file)
+}
+
+// The shell may have sent one of these to an ordinary file, but a save only adds to that.
+const output_devices: List<Text> = ["/dev/stdout", "/dev/stderr", "/dev/fd/1", "/dev/fd/2"]
+
 // Plans the waxing and dyeing of an egg.
 data Options {
   design: cli.File,  // the egg, its dyes, its motifs and its bands
