@@ -26,6 +26,7 @@
 11. Each dabbed area is dabbed once and waxed once, before any further bath, and ends in my color.
 12. No line, curl or dot is laid out narrower than my stylus.
 13. I'm told of just those copies in which a shape was kept from getting thinner.
+14. No existing file is replaced unless I named it as an `.svg` sheet.
 
 ## Other rules
 - The order has the fewest baths, then the fewest dabbed dyes, and a tie goes to the dye that's
@@ -72,4 +73,6 @@
 - A control character in a name is read as U+FFFD.
 - The sheet's pictures have a fixed size. Every egg is drawn 280 pixels long, and each area 0.2 of a
   pixel too wide all round, so a gap of under 1/700 of the egg's length doesn't show.
-- The sheet replaces any file of its name, except the design itself.
+- The sheet never replaces the design itself, whatever its name. A link goes by the name that I give,
+  and not by its target's. `/dev/stdout` and `/dev/stderr` are devices even if I send them to a file.
+- A mistake in the design, or that no order works, is reported ahead of a file that can't be replaced.

@@ -12,6 +12,9 @@ step, and of the finished egg.
 If no dye order works, it names the colors at fault, leaves the sheet alone and exits with 1. It
 exits with 2 for a mistake in the design or the command, and with 3 if it can't write its output.
 
+The sheet replaces an existing file only if the name that you give ends in `.svg`, in capitals or
+not. For any other ordinary file, it prints no plan, changes nothing and exits with 2.
+
 ## A design
 
     egg 58 by 44
@@ -154,6 +157,7 @@ or the dividing lines.
 | A shrunk or dropped copy is counted once for `Crowded motifs:`, under its own size. A shrunk one is marked as having fine shapes just if one of them was widened. | That every copy is handed on to be counted. |
 | A design is never planned if a band has more grounds, motifs or turns than fields. | Dealing the lists out, and accepting those that aren't too long. |
 | No file is changed unless a plan was found. (That the sheet isn't the design's own file is checked on every run.) | |
+| The sheet is saved only under a name that ends in `.svg`, to standard output or error, or where the program has just looked and found no ordinary file. (It wouldn't see one that another program made in between.) | That new files and devices are accepted, and the refusal's message and exit code. |
 
 Two things that you might expect from those rules don't always hold. REVIEWS.md has examples.
 - A motif should be dropped only where it would have to shrink below `least`. With a stylus, one

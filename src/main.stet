@@ -64,11 +64,21 @@ fn run(options: Options) {
 }
 
 fn deliver(options: Options, svg: Str, instructions: Str) {
-  if io.is_same_file(options.design.path(), options.sheet.path()) {
+  path = options.sheet.path()
+  if io.is_same_file(options.design.path(), path) {
     fail Failure { trouble: :bad_input, message: "the sheet would replace the design" }
   }
 
-  io.save(options.sheet.path(), svg)
+  name = path.display()
+  is_for_sheets = name.lower_ascii().ends_with(".svg") or output_devices.has(name)
+  if not is_for_sheets and io.stat(path)?.kind == :file {
+    fail Failure {
+      trouble: :bad_input,
+      message: "\"{name}\" already exists, and only a file whose name ends in .svg is replaced",
+    }
+  }
+
+  io.save(path, svg)
   io.write_stdout(instructions)
 }
 

@@ -792,3 +792,20 @@ test "a second design isn't replaced by a sheet, and an old sheet is" with scena
     expect read_file("old.SVG") is some(svg) and svg.contains("dye the egg red")
   })
 }
+
+test "a new file may have any name, but it's only replaced if that ends in .svg" with scenarios {
+  is_sheet = each(true, false)
+  name = if is_sheet {
+    each("a.svg", "a.SvG", "a.egg.svg", ".svg")
+  } else {
+    each("a", "svg", "asvg", "a.svgz", "a.svg.egg", "a.svg.")
+  }
+
+  with_design("{red_on_white}band to 100%", () => {
+    expect run_command("in.egg {name}").exit_code == 0
+    saved = read_file(name)
+    scenarios.write_file(name, "")
+    expect run_command("in.egg {name}").exit_code == if is_sheet { 0 } else { 2 }
+    expect saved != "" and read_file(name) == if is_sheet { saved } else { "" }
+  })
+}

@@ -38,5 +38,24 @@ expect_text err 'neither green nor red'
 expect_exit 2 "$PROGRAM" missing sheet.svg
 expect_text err 'no such file or folder'
 
+# A link doesn't hide the file that it leads to.
+cp clash.egg kept
+ln -s kept link
+expect_exit 2 "$PROGRAM" in.egg link
+expect_text err .svg
+cmp kept clash.egg
+
+# Devices are written to, and a file that one was sent to loses nothing.
+expect_exit 0 "$PROGRAM" in.egg /dev/null
+for device in /dev/stdout /dev/stderr /dev/fd/1 /dev/fd/2; do
+  echo earlier > log
+  "$PROGRAM" in.egg $device >> log 2>&1
+  [ "$(head -n 1 log)" = earlier ]
+  expect_text log '</svg>'
+done
+
+mkdir folder
+expect_exit 3 "$PROGRAM" in.egg folder
+
 expect_exit 0 "$PROGRAM" --help
 expect_text out usage
