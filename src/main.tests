@@ -809,3 +809,57 @@ test "a new file may have any name, but it's only replaced if that ends in .svg"
     expect saved != "" and read_file(name) == if is_sheet { saved } else { "" }
   })
 }
+
+test "a garland that follows its band is as large as fits, whatever its least" with scenarios {
+  text = """
+    motif garland {each("least 70%", "", "least 20%")}
+      petal red 9,6 11,8 width 1 mirrored
+      dot red 0,0 width 1
+    band to 8%
+    band to 13%
+      motifs garland
+    band to 100%
+    """
+  stdout = """
+    Dye order: white > red
+
+    1. Wax what stays white, then dye the egg red.
+       - band 1, white ground
+       - band 2, white ground
+       - band 3, white ground
+       - dividing lines
+    2. Melt the wax off. Whatever was left bare is red.
+
+    Crowded motifs:
+       - band 2, garland: 1 shrunk to 93%
+
+    """
+  expect_run(text, CommandResult { stdout }, red_on_white)
+}
+
+test "a seed that fits is kept, though at its least it would be too wide" with scenarios {
+  text = """
+    stylus 0.6
+    motif seed least {each(30, 20)}%
+      dot red 0,-3 width 1
+    band to 20% in 36 panels
+      motifs seed
+      rows 2
+    band to 100%
+    """
+  stdout = """
+    Dye order: white > red
+
+    1. Wax what stays white, then dye the egg red.
+       - band 1, white ground
+       - band 2, white ground
+       - dividing lines
+    2. Melt the wax off. Whatever was left bare is red.
+
+    Crowded motifs:
+       - band 1, row 1, seed: 36 dropped
+       - band 1, row 2, seed: 36 shrunk to 80%
+
+    """
+  expect_run(text, CommandResult { stdout }, red_on_white)
+}
