@@ -88,14 +88,13 @@ pub data Spacing { line_width: F64, gap: F64 }
 
 // Returns none if the motif has to be dropped. `turn` is in degrees, clockwise.
 pub fn Room.fit(self, egg: Egg, motif: Motif, turn: F64, spacing: Spacing) -> Scale? {
-  claim match result {
-    some(scale) => motif.least <= scale <= 100 and @holds(egg, motif, turn, spacing, scale)
-    none => not @holds(egg, motif, turn, spacing, motif.least)
+  claim if result is some(scale) {
+    motif.least <= scale <= 100 and @holds(egg, motif, turn, spacing, scale)
   }
 
-  // It's only shrunk if one percent more wouldn't fit.
-  claim if result is some(scale) and scale < 100 {
-    not @holds(egg, motif, turn, spacing, scale + 1)
+  // No size that's allowed and fits is passed over.
+  claim every other in motif.least..=100 {
+    if @holds(egg, motif, turn, spacing, other) { result is some(scale) and scale >= other }
   }
 
   if @holds(egg, motif, turn, spacing, 100) { return 100 }
@@ -112,6 +111,20 @@ pub fn Room.fit(self, egg: Egg, motif: Motif, turn: F64, spacing: Spacing) -> Sc
   }
 
   fitting
+}
+
+pub proof fn lowering_least_loses_nothing(
+  room: Room,
+  egg: Egg,
+  motif: Motif,
+  turn: F64,
+  spacing: Spacing,
+  least: Scale,
+) {
+  require least <= motif.least
+  claim if room.fit(egg, motif, turn, spacing) is some(scale) {
+    room.fit(egg, Motif { ..motif, least }, turn, spacing) == scale
+  }
 }
 
 fn Room.holds(self, egg: Egg, motif: Motif, turn: F64, spacing: Spacing, scale: Scale) -> Bool {
