@@ -27,6 +27,7 @@
 12. No line, curl or dot is laid out narrower than my stylus.
 13. I'm told of just those copies in which a shape was kept from getting thinner.
 14. No existing file is replaced unless I named it as an `.svg` sheet.
+15. Each copy is as large as fits, so lowering `least` never drops it or makes it smaller.
 
 ## Other rules
 - The order has the fewest baths, then the fewest dabbed dyes, and a tie goes to the dye that's

@@ -60,7 +60,7 @@ brackets are optional, and go in the order shown.
 | `dab NAME...` | One to six dyes that you're willing to dab on. There's at most one such line. |
 | `stylus W` | The finest line of wax that you can lay. There's at most one such line. |
 | `lines NAME width W [gap 0.4]` | The dividing lines' color, and how far motifs keep from them. |
-| `motif NAME [least 50%]` | Its shapes follow. It's dropped where it would have to shrink below `least`. |
+| `motif NAME [least 50%]` | Its shapes follow. Each copy has the largest whole percent, from `least` to 100, at which it fits, and is dropped if there's none. |
 | `band to N% [in COUNT CUT]` | Bands go from the top tip down to 100%, by tape measure, with a ring between each two. |
 
 **Shapes** are drawn around 0,0, with y toward the top tip. Later ones lie over earlier ones. Each
@@ -151,20 +151,13 @@ or the dividing lines.
 | An area that takes the final dye is never waxed. Any other is listed in just one step: the one that dabs it, or else the first in which the egg has its color. No step lists a name twice. | That each list is printed under its own step's heading. |
 | Following the steps, dabs included, leaves each area in its color. | |
 | If you're told that no order works, none does, with dabs and any number of dyes. Each color, pair or group that's named is impossible by itself, and a group could be had without any one member. | That every color and pair at fault is named, and a group only if there are none. |
-| A motif's size is from `least` to 100%, and passes the program's test of fit. It's shrunk only if 1% more fails that test, and dropped only if both its full size and its `least` size fail. | That the test of fit keeps motifs off the lines and off each other, and passes those that have room. |
+| A motif's size is from `least` to 100%, and passes the program's test of fit. No larger size passes, and it's dropped only if none in that range does. Lowering `least` doesn't change the size of a copy that was kept. | That the test of fit keeps motifs off the lines and off each other, and passes those that have room. |
 | Every shape in a copy is placed at that copy's size, or is left out as covered. It's left out only if a later shape was kept at stylus width. | Which shapes are covered, that each row of each field gets the right copy, and the size that it measures on the shell. |
 | In the flat motif, a copy's lines, curls and dots are at least as wide as your stylus, to a billionth of a millimeter. None is widened beyond that, and no other shape is widened. | That a design with finer widths is refused, that a widened shape keeps its points, and that one of exactly W is left alone. |
 | A shrunk or dropped copy is counted once for `Crowded motifs:`, under its own size. A shrunk one is marked as having fine shapes just if one of them was widened. | That every copy is handed on to be counted. |
 | A design is never planned if a band has more grounds, motifs or turns than fields. | Dealing the lists out, and accepting those that aren't too long. |
 | No file is changed unless a plan was found. (That the sheet isn't the design's own file is checked on every run.) | |
 | The sheet is saved only under a name that ends in `.svg`, to standard output or error, or where the program has just looked and found no ordinary file. (It wouldn't see one that another program made in between.) | That new files and devices are accepted, and the refusal's message and exit code. |
-
-Two things that you might expect from those rules don't always hold. REVIEWS.md has examples.
-- A motif should be dropped only where it would have to shrink below `least`. With a stylus, one
-  that's drawn to one side of 0,0 can be dropped though a size between `least` and 100% would fit.
-- No line, curl or dot should be narrower than your stylus. On the shell and the sheet, one that's
-  far from its motif's center can be, and you aren't told. Only those near the center are measured
-  by the tests.
 
 Nothing about the geometry or the pictures is proved. Besides fixed examples, they're tested on
 made-up designs: six shapes of egg, every cut, and two lopsided motifs at several turns.

@@ -164,7 +164,7 @@ fn read_motifs(blocks: [Block], palette: Palette, stylus: F64) -> List<Motif> {
     if block.body.is_empty() { fail head.mistake("this motif has no shapes") }
 
     layers = block.body.map(line => read_layer(line, palette, stylus))
-    motif = Motif { name, least, layers, stylus }
+    motif = Motif(name, least, layers, stylus)
     if motif.find_hidden_layer() is some(at) {
       fail block.body[at].mistake(
         "none of this shape would show: it's flat, or later shapes cover it"

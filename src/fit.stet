@@ -1,8 +1,8 @@
 // Finds where a motif sits in a field, and how large it can be there.
-import math { pi }
+import math { pi, tau }
 import ./egg { Egg, Flat, Point, Spot }
 import ./fields { Field }
-import ./motif { Motif, Outline, Scale, subdivided, turned }
+import ./motif { Layer, Motif, Outline, Scale, reach_of, subdivided, turned }
 import ./region { Region }
 
 // The space that one motif has to itself.
@@ -86,6 +86,8 @@ fn distance(point: Point, path: [Point]) -> F64 {
 // A motif keeps `gap` away from the lines, which lie astride its room's border.
 pub data Spacing { line_width: F64, gap: F64 }
 
+fn Spacing.margin(self) -> F64 { @line_width / 2.0 + @gap }
+
 // Returns none if the motif has to be dropped. `turn` is in degrees, clockwise.
 pub fn Room.fit(self, egg: Egg, motif: Motif, turn: F64, spacing: Spacing) -> Scale? {
   claim if result is some(scale) {
@@ -97,20 +99,13 @@ pub fn Room.fit(self, egg: Egg, motif: Motif, turn: F64, spacing: Spacing) -> Sc
     if @holds(egg, motif, turn, spacing, other) { result is some(scale) and scale >= other }
   }
 
-  if @holds(egg, motif, turn, spacing, 100) { return 100 }
-  if not @holds(egg, motif, turn, spacing, motif.least) { return none }
-
-  var fitting: Scale = motif.least, too_large: Scale = 100
-  while too_large - fitting > 1 {
-    // Each end has been tried, so this doesn't assume that all smaller sizes fit.
-    invariant @holds(egg, motif, turn, spacing, fitting)
-      and not @holds(egg, motif, turn, spacing, too_large)
-
-    middle = (fitting + too_large) / 2
-    if @holds(egg, motif, turn, spacing, middle) { fitting = middle } else { too_large = middle }
+  // Every size is tried, since a motif may fit where a smaller copy doesn't. Shrinking can pull its
+  // shapes off a curved band, or into a narrower part of the field.
+  for scale in reverse motif.least..101 {
+    if @holds(egg, motif, turn, spacing, scale) { return scale }
   }
 
-  fitting
+  none
 }
 
 pub proof fn lowering_least_loses_nothing(
@@ -128,35 +123,50 @@ pub proof fn lowering_least_loses_nothing(
 }
 
 fn Room.holds(self, egg: Egg, motif: Motif, turn: F64, spacing: Spacing, scale: Scale) -> Bool {
+  // This rules out most sizes quickly, however busy the motif is.
+  if not posed(motif.outermost, turn, scale).all(point => @may_hold(egg, point, spacing)) {
+    return false
+  }
+
   // Shapes that are kept at stylus width take more room. The test only saves copying a busy motif.
   if motif.is_widened_for(scale) {
-    @holds_outlines(egg, motif.widened_for(scale), turn, spacing, scale)
+    @holds_outlines(egg, motif.widened_for(scale).layers, turn, spacing, scale)
   } else {
-    @holds_outlines(egg, motif, turn, spacing, scale)
+    @holds_outlines(egg, motif.layers, turn, spacing, scale)
   }
+}
+
+// Whether one point lands clear of the border, even if it has gone around the egg to get there.
+fn Room.may_hold(self, egg: Egg, drawn: Flat, spacing: Spacing) -> Bool {
+  if drawn.length() > egg.tip_to_tip() { return false }
+  point = egg.wrap(@center, [drawn])[0]
+  spot = region.nearest_turn(egg.spot_at(point), @field.middle().around)
+
+  // The widest field is a lone slant, which goes a whole turn each way from its middle.
+  [0.0, -tau, tau].any(lap => @contains(Spot { ..spot, around: spot.around + lap }))
+    and distance(point, @border) >= spacing.margin()
 }
 
 fn Room.holds_outlines(
   self,
   egg: Egg,
-  motif: Motif,
+  layers: [Layer],
   turn: F64,
   spacing: Spacing,
   scale: Scale,
 ) -> Bool {
   // No two spots are farther apart than the tips.
-  if motif.reach() * F64(scale) / 100.0 > egg.tip_to_tip() { return false }
+  if reach_of(layers) * F64(scale) / 100.0 > egg.tip_to_tip() { return false }
 
   // The points that are tried are within a gap of each other, so no line can slip between them.
-  margin = spacing.line_width / 2.0 + spacing.gap
-  motif.layers.all(layer => layer.outlines.all(outline => {
+  layers.all(layer => layer.outlines.all(outline => {
     drawn = posed(outline, turn, scale)
     start = @spot_reached(egg, drawn[0])
     if not @contains(start) { return false }
 
     points = egg.wrap(@center, subdivided(drawn, min(spacing.gap, grain(egg))))
     region.traced(egg, start, points).all(spot => @contains(spot))
-      and points.all(point => distance(point, @border) >= margin)
+      and points.all(point => distance(point, @border) >= spacing.margin())
   }))
 }
 

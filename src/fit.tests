@@ -1,6 +1,6 @@
 import vectors { vec2 }
 import ./fields { Cut, Division }
-import ./motif { Figure, Layer, Symmetry }
+import ./motif { Figure, Symmetry }
 import ./samples
 
 const ball = Egg(40.0, 40.0, 0.5)
@@ -9,7 +9,7 @@ const spacing = Spacing { line_width: 1.0, gap: 0.5 }
 
 fn motif_of(figure: Figure, least: Scale) -> Motif {
   layer = Layer("", 1, figure, Symmetry {})
-  Motif { name: "", least, layers: [layer] }
+  Motif("", least, [layer])
 }
 
 fn dot(width: F64, least: Scale = 1) -> Motif { motif_of(:dot(vec2(0.0, 0.0), width), least) }
@@ -185,4 +185,28 @@ test "a motif is fitted with its fine shapes at stylus width" {
   expect belt_room().fit(ball, Motif { ..high, stylus: 2.0 }, 0.0, spacing) == 40
   expect belt_room().fit(ball, Motif { ..high, stylus: 2.0, least: 41 }, 0.0, spacing) is none
   expect belt_room().fit(ball, Motif { ..dot(10.0), stylus: 6.1 }, 0.0, spacing) is none
+}
+
+test "a copy has the size that trying all its outlines at every percent gives" (
+  cut: Cut,
+  count: Count,
+  ends: (Tenth, Tenth),
+  points: [(Reach, Reach); 2],
+  turn: u8,
+  has_stylus: Bool,
+) {
+  tenth = hen.tip_to_tip() / 10.0
+  (top, bottom) = (tenth * F64(min(ends.0, ends.1)), tenth * F64(max(ends.0, ends.1) + 1))
+  room = Room.of_field(hen, Division { top, bottom, cut, count }.fields()[0])
+  dots = points.map(((x, y)) => Layer("", 1, :dot(vec2(F64(4 * x), F64(y)), 1.0), Symmetry {}))
+  pair = Motif("", 1, dots, if has_stylus { 1.0 } else { 0.0 })
+
+  var largest: Scale? = none
+  for scale in 1..=100 {
+    if room.holds_outlines(hen, pair.widened_for(scale).layers, F64(turn), spacing, scale) {
+      largest = scale
+    }
+  }
+
+  expect room.fit(hen, pair, F64(turn), spacing) == largest
 }

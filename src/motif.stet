@@ -39,8 +39,16 @@ pub fn Layer.new(name: Str, color: ColorId, figure: Figure, symmetry: Symmetry) 
 pub type Scale = Int where 1 <= it <= 100
 
 // Later layers lie over earlier ones. `stylus` is the width that its lines, curls and dots can't
-// shrink below, which is 0 if the design gives none.
-pub data Motif { name: Text, least: Scale, layers: List<Layer>, stylus: F64 = 0.0 }
+// shrink below, which is 0 if the design gives none. `outermost` has its farthest corner in each of
+// several directions.
+pub data Motif { name: Text, least: Scale, layers: List<Layer>, stylus: F64, outermost: List<Flat> }
+
+pub fn Motif.new(name: Str, least: Scale, take layers: List<Layer>, stylus: F64 = 0.0) -> Motif {
+  corners = layers.flat_map(layer => layer.outlines.join([]))
+  directions = List.filled_by(24, at => heading(tau * F64(at) / 24.0))
+  outermost: List<Flat> = directions.filter_map(way => corners.max_by(corner => corner.dot(way)))
+  Motif { name, least, layers, stylus, outermost }
+}
 
 // A width that shrinks to exactly the stylus's can be rounded to less, but not by this much.
 const rounding = 1e-12
@@ -104,10 +112,10 @@ fn Figure.with_pen_width(self, width: F64) -> Figure {
   }
 }
 
-// How far the motif extends from its origin.
-pub fn Motif.reach(self) -> F64 {
+// How far the layers extend from their motif's origin.
+pub fn reach_of(layers: [Layer]) -> F64 {
   var reach = 0.0
-  for layer in @layers {
+  for layer in layers {
     for outline in layer.outlines {
       for point in outline { reach = max(reach, point.length()) }
     }

@@ -8,7 +8,7 @@ fn paints(figure: Figure, x: F64, y: F64, symmetry: Symmetry = Symmetry {}) -> B
 
 fn stack(figures: [Figure]) -> Motif {
   layers = figures.map(figure => Layer("", 0, figure, Symmetry {}))
-  Motif { name: "stack", least: 50, layers }
+  Motif("stack", 50, layers)
 }
 
 test "dots, petals and lines are as wide as they say" {
