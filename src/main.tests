@@ -863,3 +863,68 @@ test "a seed that fits is kept, though at its least it would be too wide" with s
     """
   expect_run(text, CommandResult { stdout }, red_on_white)
 }
+
+test "a rim that's too thin to see costs no bath, and spoils no order" with scenarios {
+  text = """
+    dye black #000 covers {each("white", "white red")}
+    stylus 0.6
+    motif eye least 20%
+      dot red 0,0 width 1.6
+      dot white 0,0 width 0.8
+    band to 100% in 68 panels
+      ground black
+      motifs eye
+    """
+  stdout = """
+    Dye order: white > black
+
+    1. Wax what stays white, then dye the egg black.
+       - band 1, eye, shape 2 (dot)
+       - dividing lines
+    2. Melt the wax off. Whatever was left bare is black.
+
+    Crowded motifs:
+       - band 1, eye: 68 shrunk to 39%, fine shapes kept at stylus width
+
+    """
+  expect_run(text, CommandResult { stdout }, red_on_white)
+}
+
+test "a rim and a ground of 0.06 mm each get their bath" with scenarios {
+  text = """
+    dye gold #fb2 covers white
+    dye red #c00 covers white gold
+    dye black #000 covers white gold red
+    stylus 0.6
+    lines white width 0.63
+    motif eye least 20%
+      dot red 0,0 width 1.6
+      dot white 0,0 width 0.8
+    band to 30%
+      ground black
+    band to 31%
+      ground gold
+    band to 69% in 64 panels
+      ground black
+      motifs eye
+    band to 100%
+      ground black
+    """
+  stdout = """
+    Dye order: white > gold > red > black
+
+    1. Wax what stays white, then dye the egg gold.
+       - band 3, eye, shape 2 (dot)
+       - dividing lines
+    2. Wax what stays gold, then dye the egg red.
+       - band 2, gold ground
+    3. Wax what stays red, then dye the egg black.
+       - band 3, eye, shape 1 (dot)
+    4. Melt the wax off. Whatever was left bare is black.
+
+    Crowded motifs:
+       - band 3, eye: 64 shrunk to 45%, fine shapes kept at stylus width
+
+    """
+  expect_run(text, CommandResult { stdout }, "egg 44 by 44 widest 50%\nshell white #fff")
+}
