@@ -63,9 +63,9 @@
   triangle or touches a tip. It's never to one side of a symmetric field.
 - A motif is fitted with its fine shapes at stylus width, so it may shrink further, or be dropped,
   where it wouldn't with no `stylus` line.
-- A shape that's wholly covered once later ones are kept at stylus width is left out of that copy.
-  That's judged with the copy enlarged to the size that I drew it. If it's left out of every copy in
-  a band, no step lists it for that band, and it calls for no bath or dab there.
+- A patch is as thick as the widest circle that fits in it.
+- A shape that's left out of a copy covers nothing there, though the copy is fitted as if it had it.
+  If it's left out of every copy in a band, no step lists it for that band.
 - A shape that shrinks to within a trillionth of a millimeter of my stylus's width is exactly that wide.
 - Lines that reach a tip end there in a round dot of their own width.
 - A motif keeps as far from the unseen borders of rows and spaces as from a line's center.

@@ -128,8 +128,13 @@ width changed to 1.2, the last entry is:
        - band 1, row 8, flower: 10 shrunk to 40%, fine shapes kept at stylus width
 
 A shape that shrinks to exactly W doesn't call for that ending. The wider shapes have to fit too, so
-a motif may shrink further than it did, or be dropped. If they wholly cover an earlier shape, it's
-left out of that copy, and calls for no bath or dab there.
+a motif may shrink further than it did, or be dropped.
+
+A shape is left out of a copy if later ones wholly cover it, or if all that would show of it is
+within 0.02 mm of later ones that are kept at stylus width. It then calls for no bath or dab there,
+and the plan doesn't mention that it's gone. One that shows a patch or rim 0.05 mm thick always
+stays, and a sliver between the two may go either way. Both are measured on the flat motif, at the
+copy's own size.
 
 Widths are those of the flat motif. Bending it onto the shell narrows what's far from its center: on
 a ball 44 mm across, by up to 1% at 5 mm out, and about 3% at 10 mm. A tip narrows it more: on the
@@ -181,4 +186,5 @@ with every choice of dabs, and on made-up tables of up to ten. A script tries si
 Which shapes are hidden is tested on made-up motifs, at widths from 0.1 to 399 mm and any direction
 and turn: shapes that are covered exactly, rims and holes of 0.05 mm, and heaps of dots and lines
 that are measured separately. A script gives refusals two seconds each, on motifs with 720 copies of
-a shape or with 800 shapes.
+a shape or with 800 shapes. In shrunk copies, the limits of 0.02 and 0.05 mm are tested on rims, slits,
+holes and stacks of dots, at sizes from 1% to 99%.

@@ -301,9 +301,11 @@ test "of nested dots, just those that come out wider than the next are laid out"
   for at in 0..tenths.size {
     is_laid = layout.areas.any(area => area.name == "band 1, eye, shape {at + 1} (dot)")
 
-    // A rim that would be under 0.05 mm at full size may go either way.
+    // Beside a dot at stylus width, a rim of 0.02 to 0.05 mm may go either way. Elsewhere, so may
+    // one that would be under 0.05 mm at full size.
     extra = microns[at] - microns[at + 1]
-    if extra == 0 { expect not is_laid }
-    if extra >= percent { expect is_laid }
+    is_near_stylus = percent < 100 and at < tenths.size - 1 and microns[at] < 700
+    if extra == 0 or (is_near_stylus and microns[at] <= 640) { expect not is_laid }
+    if extra >= percent and not is_near_stylus { expect is_laid }
   }
 }

@@ -223,7 +223,28 @@ pub fn subdivided(outline: [Flat], spacing: F64) -> Outline {
 
 // Finds a layer that has no area of its own, since it's flat or later layers cover all of it. Such
 // a layer could call for a bath that leaves no trace.
-pub fn Motif.find_hidden_layer(self) -> Size? { @hidden_layers(most: 1).first() }
+pub fn Motif.find_hidden_layer(self) -> Size? {
+  pieces = @layers.flat_map(layer => layer.pieces())
+  var start = 0
+  for at, layer in @layers {
+    end = start + layer.discs.size + layer.outlines.size
+    if not cover.shows(pieces[start..end], pieces[end..]) { return at }
+    start = end
+  }
+
+  none
+}
+
+fn Layer.pieces(self) -> List<Piece> {
+  @discs.map(Piece.of_disc) + @outlines.map(outline => Piece.of_outline(outline))
+}
+
+// In a shrunk copy, what's within 0.02 mm of a shape at stylus width counts as covered. The fringe
+// is a little wider than that, since a curl's straight steps cut its corners.
+const fringe_width = 0.0205
+
+// A patch 0.05 mm thick has to stay, even with a fringe on every side.
+const finest_patch = 0.05 - 2.0 * fringe_width
 
 // The layers that are lost, in a copy of this size, under later ones that are kept at stylus width.
 pub fn Motif.covered_layers(self, scale: Scale) -> List<Size> {
@@ -232,22 +253,26 @@ pub fn Motif.covered_layers(self, scale: Scale) -> List<Size> {
   }
 
   top = @layers.find_last_where(layer => layer.figure.is_too_fine(scale, @stylus)) else return []
-  @widened_for(scale).hidden_layers(most: top).filter(at => at < top)
-}
+  widened = @widened_for(scale)
+  fringes = @layers.map(layer => layer.with_fringe(scale, @stylus))
 
-// Finds the first `most` of them. It's slow to make sure of each, so a refusal asks for just one.
-fn Motif.hidden_layers(self, most: Size) -> List<Size> {
-  pieces = @layers.flat_map(
-    layer => layer.discs.map(Piece.of_disc)
-      + layer.outlines.map(outline => Piece.of_outline(outline))
-  )
-  var hidden = List<Size>(), start = 0
-  for at, layer in @layers {
-    if hidden.size == most { break }
-    end = start + layer.discs.size + layer.outlines.size
-    if not cover.shows(pieces[start..end], pieces[end..]) { hidden.push(at) }
-    start = end
+  // This goes from the top down, since a layer that's left out can't cover another.
+  var covered = List<Size>(), covers = List<Piece>()
+  for at, layer in reverse widened.layers {
+    if at < top and not cover.shows(layer.pieces(), covers, finest_patch * 100.0 / F64(scale)) {
+      covered.push(at)
+      continue
+    }
+
+    if fringes[at] is some(fringe) { covers.append(fringe.pieces()) }
+    covers.append(layer.pieces())
   }
 
-  hidden
+  covered
+}
+
+// Only a layer that's kept at stylus width has a fringe.
+fn Layer.with_fringe(self, scale: Scale, stylus: F64) -> Layer? {
+  if not @figure.is_too_fine(scale, stylus) { return none }
+  @widened_for(scale, stylus + 2.0 * fringe_width)
 }

@@ -66,11 +66,13 @@ test "lines at stylus width can cover a petal or a polygon between them" {
     :line([bottom + aside, top + aside], 0.4),
   ]
   under = Motif { ..stack([between] + rails), stylus: 0.4 }
-  expect under.covered_layers(100) == [] and under.covered_layers(54) == []
+  expect under.covered_layers(100) == [] and under.covered_layers(57) == []
+  expect under.covered_layers(54) == [0]
   expect under.covered_layers(50) == [0] and under.covered_layers(20) == [0]
 
-  // However small it gets, it isn't lost if it's on top.
-  expect Motif { ..stack(rails + [between]), stylus: 0.4 }.covered_layers(1) == []
+  // However small it gets, it isn't lost if it's on top. The first rail is, at 0.008 mm from the
+  // next.
+  expect Motif { ..stack(rails + [between]), stylus: 0.4 }.covered_layers(1) == [0]
 }
 
 // Lets a test describe a shrunk copy in its own millimeters, at any place and turn. `pen` is a
