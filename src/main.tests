@@ -928,3 +928,20 @@ test "a rim and a ground of 0.06 mm each get their bath" with scenarios {
     """
   expect_run(text, CommandResult { stdout }, "egg 44 by 44 widest 50%\nshell white #fff")
 }
+
+test "a ground that the lines leave 0.005 mm of is refused" with scenarios {
+  text = """
+    dye red #c00 covers white
+    dye black #000 covers white red
+    stylus 0.8
+    lines white width 0.8
+    band to 50%
+      ground black
+    band to 51%
+      ground red
+    band to 100%
+      ground black
+    """
+  stderr = "eggs: line 9: this band's fields are narrower than its lines\n"
+  expect_run(text, CommandResult { exit_code: 2, stderr })
+}
