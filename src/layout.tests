@@ -1,6 +1,7 @@
-import math { tau }
+import math { pi, tau }
+import random
 import vectors { vec2 }
-import ./fields { Cut }
+import ./fields { Cut, Division }
 import ./model { Cell }
 import ./samples { Sample }
 import ./view { View }
@@ -209,6 +210,74 @@ test "the lines are refused from just the width at which they'd hide a field" {
   half = wanted.spacing.line_width / 2.0
   expect has_clear_spots(wanted, 0.75 * half)
   expect not has_clear_spots(wanted, 1.05 * half)
+}
+
+// The widest circle in the band's thinnest field is `thickness` across, up to the lines' centers.
+fn expect_ground_limits(egg: Egg, division: Division, thickness: F64) {
+  wanted = Design { ..design_of("band to 100%"), egg }
+  for left in [-0.01, 0.005, 0.0199, 0.05, 0.2] {
+    if left >= thickness { continue }
+    spacing = fit.Spacing { line_width: thickness - left, gap: 0.4 }
+    expect is_smothered(Design { ..wanted, spacing }, Band { line: 1, division }) == (left < 0.02)
+  }
+}
+
+test "a belt or a cap is refused if under 0.02 mm is left, and not if 0.05 is" (seed: u32) {
+  var rng = random.new(seed)
+  length = 30.0 + 370.0 * rng.float().powi(3)
+  egg = Egg(length, length / (1.0 + 2.0 * rng.float()), 0.3 + 0.4 * rng.float())
+  (whole, height) = (egg.tip_to_tip(), 0.15 + egg.width / 20.0 * rng.float().powi(3))
+  top = whole * (0.2 + 0.6 * rng.float())
+  for cut in [Cut.spaces, :panels] {
+    belt = Division { top, bottom: top + height, cut, count: rng.between(1, 8) }
+    expect_ground_limits(egg, belt, height)
+  }
+
+  for (from, to) in [(0.0, height), (whole - height, whole)] {
+    cap = Division { top: from, bottom: to, cut: :spaces, count: 1 }
+    expect_ground_limits(egg, cap, 2.0 * height)
+  }
+}
+
+test "a panel that runs to a tip has the same limits, however wide the lines are" (seed: u32) {
+  var rng = random.new(seed)
+  radius = 10.0 + 190.0 * rng.float().powi(3)
+  ball = Egg(2.0 * radius, 2.0 * radius, 0.5)
+  (whole, count) = (ball.tip_to_tip(), rng.between(3, if rng.chance(0.5) { 12 } else { 360 }))
+  lune = Division { top: 0.0, bottom: whole, cut: :panels, count }
+  expect_ground_limits(ball, lune, tau * radius / F64(count))
+
+  // This circle touches both sides and the ring, by the law of sines on a sphere.
+  (depth, sine) = (0.05 + 1.5 * rng.float(), (pi / F64(count)).sin())
+  thickness = 2.0 * radius * (depth.sin() * sine).atan2(1.0 + depth.cos() * sine)
+  expect_ground_limits(ball, Division { ..lune, bottom: radius * depth }, thickness)
+  expect_ground_limits(ball, Division { ..lune, top: whole - radius * depth }, thickness)
+}
+
+// The diameter of the circle in a triangle, whose apex is `along` from one end of its base.
+fn incircle(base: F64, height: F64, along: F64) -> F64 {
+  2.0 * base * height / (base + height.hypot(along) + height.hypot(base - along))
+}
+
+test "every cut has the same limits, in a belt that's low enough to be flat" (seed: u32, cut: Cut) {
+  var rng = random.new(seed)
+  length = 30.0 + 370.0 * rng.float()
+  egg = Egg(length, length / (1.0 + 2.0 * rng.float()), 0.5)
+  count = rng.between(1, if rng.chance(0.5) { 4 } else { 360 })
+  (span, height) = (pi * egg.width / F64(count), 0.3 + length / 50.0 * rng.float())
+  low = incircle(span, height / 2.0, span / 2.0)
+  thickness = match cut {
+    :spaces => height
+    :panels => min(span, height)
+    :slants => span * height / span.hypot(height)
+    :zigzags => incircle(span, height, span / 2.0)
+    :diamonds => low
+    :crosses => min(low, incircle(height, span / 2.0, height / 2.0))
+    :stars => incircle(span / 2.0, height / 2.0, 0.0)
+  }
+
+  top = (egg.tip_to_tip() - height) / 2.0
+  expect_ground_limits(egg, Division { top, bottom: top + height, cut, count }, thickness)
 }
 
 test "a list's last entry changes the egg, or the list is refused for having too many" {
