@@ -55,7 +55,7 @@
 - A shape that wouldn't show, or a band with a field that the lines would hide, is refused, since
   it could call for a bath that leaves no trace.
 - A shape shows if a patch or rim of it at least 0.05 mm thick is uncovered, at the size that I drew
-  it. A thinner sliver may go either way. Any sliver of a ground shows, and gets its bath.
+  it. A thinner sliver may go either way.
 - A line or a curl whose points are all the same is flat, and isn't taken as a dot.
 - A crowded motif is shrunk or dropped wherever it is on the egg.
 - A motif is shrunk as a whole, by whole percents, but its lines, curls and dots stop thinning at my
@@ -63,7 +63,8 @@
   triangle or touches a tip. It's never to one side of a symmetric field.
 - A motif is fitted with its fine shapes at stylus width, so it may shrink further, or be dropped,
   where it wouldn't with no `stylus` line.
-- A patch is as thick as the widest circle that fits in it.
+- A patch is as thick as the widest circle that fits in it. Each field's ground is measured by itself,
+  even among `spaces`, and a cap's is measured right across the tip. An egg with no lines is exempt.
 - A shape that's left out of a copy covers nothing there, though the copy is fitted as if it had it.
   If it's left out of every copy in a band, no step lists it for that band.
 - A shape that shrinks to within a trillionth of a millimeter of my stylus's width is exactly that wide.

@@ -92,6 +92,9 @@ cut is one field, and if it's at one tip, its motif sits on that tip.
 | `crosses` | four triangles, clockwise from the top |
 | `stars` | eight triangles, clockwise from the top |
 
+A band is refused if the lines hide one of its fields, or leave it less than 0.02 mm thick at its
+thickest. It's accepted if they leave 0.05 mm of each, and between the two it may go either way.
+
 Under a band, `ground NAME...`, `motifs NAME...` and `turns ANGLE...` are dealt out to its fields in
 rotation, with `-` for no motif. A list with more entries than the band has fields is refused, and
 a `-` counts as an entry. `rows N` repeats a field's motif N times down it. Rows aren't fields.
@@ -187,4 +190,5 @@ Which shapes are hidden is tested on made-up motifs, at widths from 0.1 to 399 m
 and turn: shapes that are covered exactly, rims and holes of 0.05 mm, and heaps of dots and lines
 that are measured separately. A script gives refusals two seconds each, on motifs with 720 copies of
 a shape or with 800 shapes. In shrunk copies, the limits of 0.02 and 0.05 mm are tested on rims, slits,
-holes and stacks of dots, at sizes from 1% to 99%.
+holes and stacks of dots, at sizes from 1% to 99%. For grounds, they're tested on belts, caps, wedges
+and every cut, on eggs of up to 400 mm.

@@ -58,6 +58,14 @@ pub fn Egg.spot_at(self, point: Point) -> Spot {
   Spot { down, around: point.x.atan2(point.y) }
 }
 
+// The distance over the shell, taken as an arc of a circle. That's exact on a ball, and very close
+// on any egg for points that are near each other.
+pub fn Egg.distance_over(self, from: Point, to: Point) -> F64 {
+  chord = to - from
+  sine = min((@normal_at(to) - @normal_at(from)).dot(chord.normalize_or_zero()) / 2.0, 1.0)
+  if sine > 0.0 { chord.length() * sine.asin() / sine } else { chord.length() }
+}
+
 // Lays a flat drawing on the shell, with its origin at `center` and its y axis toward the top tip.
 // Each point keeps its direction from the origin, and its distance as measured over the shell.
 pub fn Egg.wrap(self, center: Spot, drawing: [Flat]) -> List<Point> {

@@ -29,12 +29,6 @@ pub fn Room.of_cap(egg: Egg, field: Field, tip: F64, ring: F64) -> Room {
   Room { field, center, border: closed_path(egg, rim), is_cap: true }
 }
 
-// How far a spot in the field can be from its border.
-pub fn most_space(egg: Egg, field: Field) -> F64 {
-  border = closed_path(egg, region.of_corners(egg, field.corners))
-  distance(egg.point_at(roomiest_spot(egg, field, border)), border)
-}
-
 fn closed_path(egg: Egg, spots: [Spot]) -> List<Point> {
   (spots + spots.first_items(1)).map(spot => egg.point_at(spot))
 }

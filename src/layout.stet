@@ -4,6 +4,7 @@ import ./dyes { ColorId }
 import ./egg { Egg, Spot }
 import ./fields { Field }
 import ./fit { Room }
+import ./ground
 import ./motif { Motif, Scale }
 import ./region { Region }
 import ./words { Mistake }
@@ -88,17 +89,11 @@ pub fn dividing_lines(design: Design, width: F64) -> List<Region> {
   lines
 }
 
-// Whether the lines would leave nothing of some field.
+// Whether the lines would leave too little of some field to be seen.
 fn is_smothered(design: Design, band: Band) -> Bool {
-  (egg, width, division) = (design.egg, design.spacing.line_width, band.division)
-  if division.cut is :spaces {
-    rings = Int(division.top > 0.0) + Int(division.bottom < egg.tip_to_tip())
-    return division.bottom - division.top <= F64(rings) * width / 2.0
-  }
-
-  var kinds = division.fields().sorted_by(field => field.kind)
+  var kinds = band.division.fields().sorted_by(field => field.kind)
   kinds.dedup_by(field => field.kind)
-  kinds.any(field => fit.most_space(egg, field) <= width / 2.0)
+  kinds.any(field => not ground.shows(design.egg, band.division, field, design.spacing.line_width))
 }
 
 fn Layout.add(edit self, take area: Area) {

@@ -209,7 +209,9 @@ test "the lines are refused from just the width at which they'd hide a field" {
 
   half = wanted.spacing.line_width / 2.0
   expect has_clear_spots(wanted, 0.75 * half)
-  expect not has_clear_spots(wanted, 1.05 * half)
+
+  // A field that has less than 0.05 mm left may be refused too.
+  expect not has_clear_spots(wanted, max(1.05 * half, half + 0.025))
 }
 
 // The widest circle in the band's thinnest field is `thickness` across, up to the lines' centers.
