@@ -945,3 +945,40 @@ test "a ground that the lines leave 0.005 mm of is refused" with scenarios {
   stderr = "eggs: line 9: this band's fields are narrower than its lines\n"
   expect_run(text, CommandResult { exit_code: 2, stderr })
 }
+
+// Each of d1 to d15 covers white, the bleach and every lower number. The first `used` are grounds.
+fn bleach_design(is_reversed: Bool, used: Size) -> Text {
+  names: List<Text> = List.filled_by(15, at => "d{at + 1}")
+  var dyes: List<Text> =
+    List.filled_by(15, at => "dye {names[at]} #c00 covers white bleach {names[..at].join(" ")}")
+  if is_reversed { dyes.reverse() }
+  """
+    egg 58 by 44
+    shell white #fff
+    {dyes.join("\n")}
+    dye bleach #eee covers {names.join(" ")}
+    lines white width 0.6
+    band to 100% in 15 panels
+      ground {names[..used].join(" ")}
+    """
+}
+
+test "29 baths, where 15 would do, come with a warning" with scenarios {
+  set_time_limit(120s)
+  with_design(bleach_design(true, 15), () => {
+    printed = run_eggs().stdout
+    lines = printed.lines()
+    expect lines[0].count(" > ") == 29
+    expect lines[1..3] == ["This order may not be the shortest.", ""]
+  })
+}
+
+test "the same dyes need no warning if six are used, or each gets just one bath" with scenarios {
+  set_time_limit(120s)
+  (is_reversed, used) = each((true, 6), (false, 15))
+  with_design(bleach_design(is_reversed, used), () => {
+    printed = run_eggs().stdout
+    lines = printed.lines()
+    expect lines[0].count(" > ") == used and lines[1] == ""
+  })
+}
