@@ -1,3 +1,4 @@
+import random
 import ./fields { Cut }
 import ./model
 import ./motif { Motif }
@@ -61,4 +62,37 @@ test "copies in one row that shrink by different amounts are each reported" {
 
 test "just the copies that have a shape at stylus width are reported so" (seed: u32, cut: Cut) {
   expect_crowding_told(Sample.random(seed, cut).with_stylus())
+}
+
+// The grounds can be had with a bath each, in a shuffled order, and the rest of the table is
+// random. Spare dyes are of no use, but make the search give up sooner.
+test "a plan has the fewest baths and dabs, or says that it may not" (seed: u32, has_dab: Bool) {
+  var rng = random.new(seed)
+  (used, spare) = if rng.chance(0.3) { (rng.between(1, 9), 3) } else { (rng.between(10, 18), 300) }
+  names: List<Text> = List.filled_by(used, at => "d{at}")
+  var chain = copy names
+  rng.shuffle(edit chain)
+  chain.insert(0, "white")
+
+  var text = "egg 58 by 44\nshell white #fff\nlines white width 0.6\n"
+  for name in names {
+    place = chain.find(name) else panic("it's in the chain")
+    others = chain.filter(_ => rng.chance(0.5))
+    text.add("dye {name} #c00 covers {chain[place - 1]} bleach {others.join(" ")}\n")
+  }
+
+  for name in ["bleach", "green"] { text.add("dye {name} #eee covers {names.join(" ")}\n") }
+  for at in 0..spare { text.add("dye spare{at} #000 covers spare{at}\n") }
+  text.add("dab green\nmotif bud\ndot green 0,0 width 1\n")
+  text.add("band to 100% in 18 panels\nground {names.join(" ")}\n")
+  if has_dab { text.add("motifs bud") }
+
+  sample = Sample.of(text)
+  palette = sample.design.palette
+  printed = instructions(Plan(palette.dyes, sample.layout.areas), palette)
+  head = printed.cut_text("\n\n").0.lines()
+  is_warned = head.last() == "This order may not be the shortest."
+  expect is_warned == (head[0].count(" > ") > used)
+  expect head.size == 1 + Int(has_dab) + Int(is_warned)
+  if used + spare + 2 <= 14 { expect not is_warned }
 }
