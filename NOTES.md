@@ -28,10 +28,11 @@
 13. I'm told of just those copies in which a shape was kept from getting thinner.
 14. No existing file is replaced unless I named it as an `.svg` sheet.
 15. Each copy is as large as fits, so lowering `least` never drops it or makes it smaller.
+16. My order has the fewest baths and dabs, or I'm told that it may not.
 
 ## Other rules
-- The order has the fewest baths, then the fewest dabbed dyes, and a tie goes to the dye that's
-  listed first. With more than 14 dyes it may have more baths or dabs than it needs.
+- Among the shortest orders, a tie goes to the dye that's listed first. With more than 14 dyes it may
+  go another way.
 - An order may use a dye twice, or pass through one that no area keeps, even one on the `dab` line.
   It may have a bath just to give a dab something to go on.
 - Only a dye on the `dab` line is dabbed, and never if it's in the order, or if a ground or the

@@ -115,11 +115,20 @@ waxed straight away. With `dab gold` in the design above, the plan begins:
        - band 1, flower, shape 1 (petal)
 
 The order has the fewest baths, and then the fewest dabbed dyes, so a listed dye may still be a bath.
-With more than 14 dyes it may have more of either than it needs. On the sheet, a dab's key has two
-swatches: the paint that marks its areas, and then the dye.
+On the sheet, a dab's key has two swatches: the paint that marks its areas, and then the dye.
 
 If no order works even with dabs, you're told each color and pair that dabbing can't save. If there
 are none, you're told one group that can't be had together, though it could without any one member.
+
+## Many dyes
+
+With 14 dyes or fewer, the order always has the fewest baths and dabs. With more, there may be too
+many orders to try. You still get one that works, but if the program can't be sure that it's the
+best, it prints this straight after `Dye order:` and any `Dabs:` line:
+
+    This order may not be the shortest.
+
+Listing your dyes in the order that you'd expect to use them may then give a shorter one.
 
 ## Your stylus
 
@@ -154,7 +163,7 @@ or the dividing lines.
 
 | Proved | Only tested |
 |-|-|
-| Each bath covers the color before it, starting from the shell, and the steps go through just those baths. (The search for a shorter order isn't proved, so its answer is checked on every call.) | That the order has the fewest baths and dabs. |
+| Each bath covers the color before it, starting from the shell, and the steps go through just those baths. (The search for a shorter order isn't proved, so its answer is checked on every call.) | That the order has the fewest baths and dabs, or else says that it may not. |
 | A dye is dabbed only if it's on the `dab` line and isn't a bath. It goes only on shapes of its own color, at the last point where the egg has a color that it covers. | Which areas count as shapes, that you wax before you dab, and the order of the dabs. |
 | An area that takes the final dye is never waxed. Any other is listed in just one step: the one that dabs it, or else the first in which the egg has its color. No step lists a name twice. | That each list is printed under its own step's heading. |
 | Following the steps, dabs included, leaves each area in its color. | |
@@ -185,6 +194,7 @@ of shrunk copies has to equal that of the same motif drawn small, with its fine 
 
 The order, and the colors at fault, are compared with a slow model: on every table of three dyes
 with every choice of dabs, and on made-up tables of up to ten. A script tries six dabs among 69 dyes.
+The warning is tested on made-up tables with up to 18 grounds, whose shortest order is known.
 
 Which shapes are hidden is tested on made-up motifs, at widths from 0.1 to 399 mm and any direction
 and turn: shapes that are covered exactly, rims and holes of 0.05 mm, and heaps of dots and lines

@@ -41,9 +41,12 @@ pub spec fn works_without(dyes: Table, colors: [ColorId], member: ColorId) -> Bo
   }
 }
 
-pub fn find(dyes: Table, wanted: [ColorId]) -> List<ColorId> {
+// If `is_surely_shortest`, no order has fewer baths, or as few and fewer dabs.
+pub data Found { colors: List<ColorId>, is_surely_shortest: Bool }
+
+pub fn find(dyes: Table, wanted: [ColorId]) -> Found {
   require dyes.size > 0, every color in wanted { color < dyes.size }
-  claim if succeeds { is_order(dyes, wanted, result) }
+  claim if succeeds { is_order(dyes, wanted, result.colors) }
   claim if fails NoOrder { conflicts } {
     conflicts.size > 0 and every conflict in conflicts { is_real(dyes, wanted, conflict) }
   }
@@ -54,10 +57,20 @@ pub fn find(dyes: Table, wanted: [ColorId]) -> List<ColorId> {
   long = order_for(dyes, atlas, wanted)
     else fail NoOrder { conflicts: [:group(group_at_fault(dyes, atlas, wanted))] }
   if shortcut.fewest_baths(dyes, wanted) is some(short) and works(dyes, wanted, short) {
-    return short
+    return Found { colors: short, is_surely_shortest: true }
   }
 
-  long
+  Found { colors: long, is_surely_shortest: needs_every_bath(dyes, wanted, long) }
+}
+
+// Whether each bath is of a different color, which no order could do without.
+fn needs_every_bath(dyes: Table, wanted: [ColorId], order: [ColorId]) -> Bool {
+  for at in 1..order.size {
+    color = order[at]
+    if not wanted.has(color) or dyes.dabbable.has(color) or order[..at].has(color) { return false }
+  }
+
+  true
 }
 
 fn works(dyes: Table, wanted: [ColorId], order: [ColorId]) -> Bool {

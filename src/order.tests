@@ -8,18 +8,18 @@ const red: ColorId = 4
 fn table_of(pairs: [(ColorId, ColorId)]) -> Table { Table { size: 5, pairs: Set.of(pairs) } }
 
 test "an egg that keeps its shell's color needs no bath" {
-  expect find(table_of([]), []) == [shell]
-  expect find(table_of([]), [shell]) == [shell]
+  expect find(table_of([]), []).colors == [shell]
+  expect find(table_of([]), [shell]).colors == [shell]
 }
 
 test "a dye that no area keeps can lead from one color to the next" {
   dyes = table_of([(green, shell), (orange, green), (red, orange)])
-  expect find(dyes, [red, green]) == [shell, green, orange, red]
+  expect find(dyes, [red, green]).colors == [shell, green, orange, red]
 }
 
 test "a dye is used twice if nothing else works" {
   dyes = table_of([(orange, shell), (green, orange), (orange, green), (red, orange)])
-  expect find(dyes, [red, green]) == [shell, orange, green, orange, red]
+  expect find(dyes, [red, green]).colors == [shell, orange, green, orange, red]
 }
 
 test "every conflict is named, and no other color" {
@@ -31,7 +31,7 @@ test "every conflict is named, and no other color" {
 
 test "among equally short orders, the dye that's listed first comes first" {
   dyes = table_of([(red, shell), (green, shell), (red, green), (green, red)])
-  expect find(dyes, [red, green]) == [shell, green, red]
+  expect find(dyes, [red, green]).colors == [shell, green, red]
 }
 
 // Tries every order, shortest first. With four colors, none needs more than six baths.
@@ -69,7 +69,7 @@ test "agrees with trying everything, for every table of three dyes" {
     dyes = Table { size: 4, pairs: Set.of(pairs) }
     for wanted in subsets([shell, yellow, green, orange]) {
       match try_everything(pairs, wanted) {
-        some(best) => expect find(dyes, wanted) == best
+        some(best) => expect find(dyes, wanted).colors == best
         none => expect find(dyes, wanted) fails NoOrder { .. }
       }
     }
@@ -90,7 +90,7 @@ test "a table that's too large to search still gets an order" {
     for under in 0..=20 { pairs.add((dye, under)) }
   }
 
-  expect find(Table { size: 21, pairs }, wanted) == [shell] + wanted
+  expect find(Table { size: 21, pairs }, wanted).colors == [shell] + wanted
 }
 
 // The claims don't rule out a panic, and `find` only comes this way on a large palette.
@@ -139,12 +139,13 @@ fn expect_as_the_model_says(dyes: Table, wanted: [ColorId]) {
     .filter(order => is_met(dyes, wanted, order))
     .min_by(order => (order.size, wanted.count(color => not order.has(color))))
   if best is some(order) {
-    expect find(dyes, wanted) == order
+    expect find(dyes, wanted) == Found { colors: order, is_surely_shortest: true }
 
     // `find` only comes this way on a large palette.
     fallback = order_for(dyes, atlas_of(dyes), wanted) else panic("there's an order")
     expect fallback[0] == shell and is_met(dyes, wanted, fallback)
     for at in 1..fallback.size { expect dyes.pairs.has((fallback[at], fallback[at - 1])) }
+    if needs_every_bath(dyes, wanted, fallback) { expect fallback.sorted() == order.sorted() }
     return
   }
 
@@ -232,5 +233,5 @@ test "a group at fault may have a color that needs its bath, and leaves out the 
   pairs = Set.of(baths + [(5, 2), (5, 4), (6, 3), (6, 4), (7, 0)])
   dyes = Table { size: 8, pairs, dabbable: Set.of([5, 6, 7]) }
   expect conflicts_of(dyes, [0, 1, 5, 6, 7]) == [:group([1, 5, 6])]
-  expect find(dyes, [0, 5, 6, 7]) == [0, 4]
+  expect find(dyes, [0, 5, 6, 7]).colors == [0, 4]
 }

@@ -1,13 +1,14 @@
 // A laid-out egg, with an order of baths and the steps that give each of its areas its color.
 import ./dyes { ColorId, Table }
 import ./layout { Area, are_told_apart }
-import ./order { NoOrder, is_order, is_real }
+import ./order { Found, NoOrder, is_order, is_real }
 import ./wax { Coat, Step }
 
 pub type Plan {
   pub readonly areas: List<Area>,
   pub readonly colors: List<ColorId>,  // the shell's, and then each bath's
   pub readonly steps: List<Step>,
+  pub readonly is_surely_shortest: Bool,
 }
   claim wax.follow(@colors, @steps)
   claim every area in @areas { @steps.any(step => step.color == area.color) }
@@ -57,8 +58,8 @@ pub fn Plan.new(dyes: Table, take areas: List<Area>) -> Plan {
   }
 
   wanted = colors_of(areas)
-  colors = order.find(table_for(dyes, areas), wanted)
-  Plan { areas, colors, steps: wax.steps_for(dyes, colors, wanted) }
+  Found { colors, is_surely_shortest } = order.find(table_for(dyes, areas), wanted)
+  Plan { areas, colors, steps: wax.steps_for(dyes, colors, wanted), is_surely_shortest }
 }
 
 // Only shapes are dabbed, so a color that any other area has needs its bath.

@@ -6,7 +6,9 @@ import ./plan { Plan }
 
 pub fn instructions(plan: Plan, palette: Palette) -> Text {
   var text = "Dye order: {plan.colors.map(color => palette.name(color)).join(" > ")}\n"
-  text.add("{dabs_line(plan, palette)}\n")
+  text.add(dabs_line(plan, palette))
+  if not plan.is_surely_shortest { text.add("This order may not be the shortest.\n") }
+  text.add("\n")
   for now in 0..plan.last_step() {
     text.add("{step(plan, palette, now)}\n{wax_list(plan, now)}")
   }

@@ -32,6 +32,7 @@ design end2 > many.egg
 timeout 20 "$PROGRAM" many.egg many.svg > plan
 head -n 1 plan | grep -q ' > end2$'
 sed -n 2p plan | grep -q 'green on end2, blue on end2, pink on end2$'
+[ "$(sed -n 3p plan)" = 'This order may not be the shortest.' ]
 [ "$(grep -c '^[0-9]*\. Dab ' plan)" = 6 ]
 [ "$(grep -c 'id="stage-' many.svg)" = "$(grep -c '^[0-9]*\. ' plan)" ]
 

@@ -16,3 +16,4 @@ dyes=$(seq -f 'dye%g' 1 12 | tr '\n' ' ')
 
 "$PROGRAM" many.egg many.svg > plan
 [ "$(head -n 1 plan | sed 's/ > / /g')" = "Dye order: white ${dyes}dye14 dye13" ]
+[ "$(sed -n 2p plan)" = '' ]
