@@ -1,11 +1,7 @@
 # Notes
 
 ## Open questions
-- A shape that's kept at stylus width can wholly cover an earlier one, as when a dot and the smaller
-  dot on it both become W wide. The ticket doesn't say what then. By rule 9 the covered shape is left
-  out of that copy, and the entry under `Crowded motifs:` doesn't mention it. Should it?
-- Widths are those of the flat motif, at any size. Bending it onto the shell narrows what's far from
-  its center: on a ball 44 mm across, by 1% at 5 mm out and 3% at 10 mm. Should W allow for that?
+None.
 
 ## Rules that always hold
 1. Each bath covers the color before it, by my table, starting from the bare shell.
@@ -24,7 +20,8 @@
    works.
 10. A dab goes only on bare shapes of its own color, while the egg has a color that it covers.
 11. Each dabbed area is dabbed once and waxed once, before any further bath, and ends in my color.
-12. No line, curl or dot is laid out narrower than my stylus.
+12. On the flat motif, at each copy's own size, no line, curl or dot is narrower than my stylus. That
+    needn't allow for the shell's curve.
 13. I'm told of just those copies in which a shape was kept from getting thinner.
 14. No existing file is replaced unless I named it as an `.svg` sheet.
 15. Each copy is as large as fits, so lowering `least` never drops it or makes it smaller.

@@ -148,9 +148,10 @@ and the plan doesn't mention that it's gone. One that shows a patch or rim 0.05 
 stays, and a sliver between the two may go either way. Both are measured on the flat motif, at the
 copy's own size.
 
-Widths are those of the flat motif. Bending it onto the shell narrows what's far from its center: on
-a ball 44 mm across, by up to 1% at 5 mm out, and about 3% at 10 mm. A tip narrows it more: on the
-top of a 58 by 44 egg, by about 7% at 10 mm out, and 20% at 20 mm.
+Your stylus's width holds on the flat motif, and doesn't allow for the shell's curve. Bending a motif
+onto the shell narrows what's far from its center: on a ball 44 mm across, by up to 1% at 5 mm out,
+and about 3% at 10 mm. A tip narrows it more: on the top of a 58 by 44 egg, by about 7% at 10 mm
+out, and 20% at 20 mm.
 
 ## What's proved and what's tested
 
