@@ -200,6 +200,8 @@ The warning is tested on made-up tables with up to 18 grounds, whose shortest or
 Which shapes are hidden is tested on made-up motifs, at widths from 0.1 to 399 mm and any direction
 and turn: shapes that are covered exactly, rims and holes of 0.05 mm, and heaps of dots and lines
 that are measured separately. A script gives refusals two seconds each, on motifs with 720 copies of
-a shape or with 800 shapes. In shrunk copies, the limits of 0.02 and 0.05 mm are tested on rims, slits,
-holes and stacks of dots, at sizes from 1% to 99%. For grounds, they're tested on belts, caps, wedges
-and every cut, on eggs of up to 400 mm.
+a shape or with 800 shapes.
+
+The limits of 0.02 and 0.05 mm are tested on made-up cases whose thickness is known: rims, slits,
+holes and stacks of dots in copies of 1% to 99%, and belts, caps, wedges and every cut on eggs of up
+to 400 mm.

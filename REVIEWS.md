@@ -1,5 +1,8 @@
 # Reviews
 
+The ticket "Stop losing designs and motifs, and wasting baths" fixed or settled all that the two
+reviews of 2027-01-08 found.
+
 ## 2027-01-08, after the stylus ticket
 I read all the code and ran the built program. I found one bug.
 
