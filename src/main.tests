@@ -236,6 +236,142 @@ fn expect_run(
   })
 }
 
+test "a color that the egg has twice is waxed the first time" with scenarios {
+  text = """
+    dye orange #f0801c covers white green
+    dye green #3f9b4b covers orange
+    dye red #c4211d covers orange
+    lines white width 0.6
+    band to 100% in 6 diamonds
+      ground red green orange
+    """
+  stdout = """
+    Dye order: white > orange > green > orange > red
+
+    1. Wax what stays white, then dye the egg orange.
+       - dividing lines
+    2. Wax what stays orange, then dye the egg green.
+       - band 1, orange ground
+    3. Wax what stays green, then dye the egg orange.
+       - band 1, green ground
+    4. Add no wax, then dye the egg red.
+    5. Melt the wax off. Whatever was left bare is red.
+
+    """
+  expect_run(text, CommandResult { stdout })
+}
+
+test "lines that take the final dye are never waxed" with scenarios {
+  text = """
+    dye red crimson covers white blue
+    dye blue navy covers white red
+    lines blue width 0.6
+    band to 30% in 6 slants
+      ground blue red
+    band to 70% in 4 stars
+      ground white red
+    band to 100% in 4 crosses
+    """
+  stdout = """
+    Dye order: white > red > blue
+
+    1. Wax what stays white, then dye the egg red.
+       - band 2, white ground
+       - band 3, white ground
+    2. Wax what stays red, then dye the egg blue.
+       - band 1, red ground
+       - band 2, red ground
+    3. Melt the wax off. Whatever was left bare is blue.
+
+    """
+  expect_run(text, CommandResult { stdout })
+}
+
+test "a motif on a tip is shrunk or dropped to suit its cap" with scenarios {
+  text = """
+    dye red #c4211d covers white
+    lines white width 0.6 gap 1
+    motif sun
+      dot white 0,0 width 40
+    band to 20%
+      ground red
+      motifs sun
+    band to 85%
+      ground red
+    band to 100%
+      ground red
+      motifs sun
+    """
+  stdout = """
+    Dye order: white > red
+
+    1. Wax what stays white, then dye the egg red.
+       - band 1, sun, shape 1 (dot)
+       - dividing lines
+    2. Melt the wax off. Whatever was left bare is red.
+
+    Crowded motifs:
+       - band 1, sun: 1 shrunk to 62%
+       - band 3, sun: 1 dropped
+
+    """
+  expect_run(text, CommandResult { stdout }, "egg 44 by 44 widest 50%\nshell white #fbf6ea")
+}
+
+test "each row has its own entry, which counts just the copies that were shrunk" with scenarios {
+  text = """
+    dye red #c4211d covers white
+    lines white width 0.6
+    motif leaf
+      petal white 0,-3.5 0,3.5 width 2
+    band to 35%
+    band to 65% in 4 spaces
+      ground red
+      motifs leaf
+      turns 0 90
+      rows 3
+    band to 100%
+    """
+  stdout = """
+    Dye order: white > red
+
+    1. Wax what stays white, then dye the egg red.
+       - band 1, white ground
+       - band 2, leaf, shape 1 (petal)
+       - band 3, white ground
+       - dividing lines
+    2. Melt the wax off. Whatever was left bare is red.
+
+    Crowded motifs:
+       - band 2, row 1, leaf: 2 shrunk to 78%
+       - band 2, row 2, leaf: 2 shrunk to 78%
+       - band 2, row 3, leaf: 2 shrunk to 78%
+
+    """
+  expect_run(text, CommandResult { stdout }, "egg 44 by 44 widest 50%\nshell white #fbf6ea")
+}
+
+test "an egg whose only color is in dropped motifs needs nothing" with scenarios {
+  text = """
+    dye red #c4211d covers brown
+    lines brown width 0.6
+    motif moon least 100%
+      dot red 0,0 width 40
+    band to 100% in 8 panels
+      motifs moon
+    """
+  stdout = """
+    Dye order: brown
+
+    The egg stays brown, so it needs no wax and no dye.
+
+    Crowded motifs:
+       - band 1, moon: 8 dropped
+
+    """
+  expect_run(text, CommandResult { stdout }, "egg 58 by 44\nshell brown tan")
+}
+
 test "leaves are dabbed after the wax that holds them in, and need no bath" with scenarios {
   text = """
     dye yellow #f7c520 covers white
@@ -810,6 +946,36 @@ test "a new file may have any name, but it's only replaced if that ends in .svg"
   })
 }
 
+test "that no order works is reported ahead of a file that can't be replaced" with scenarios {
+  text = """
+    egg 58 by 44
+    shell white #fbf6ea
+    dye green #3f9b4b covers white
+    dye blue #2a8fc4 covers blue
+    dye red #c4211d covers white
+    lines white width 0.6
+    band to 100% in 6 panels
+      ground red blue green
+    """
+  stderr = "eggs: no dye order works: no baths lead from the bare shell to blue; "
+    + "neither green nor red can come after the other\n"
+  with_design(text, () => {
+    scenarios.write_file("notes.txt", "Buy beeswax.\n")
+    expect run_command("in.egg notes.txt") == CommandResult { exit_code: 1, stderr }
+    expect read_file("notes.txt") == "Buy beeswax.\n"
+  })
+}
+
+test "a design isn't replaced by its own sheet, even if its name ends in .svg" with scenarios {
+  text = "{red_on_white}band to 100% in 8 panels\nground red"
+  with_design(text, () => {
+    scenarios.write_file("in.svg", text)
+    expect run_command("in.svg in.svg")
+      == CommandResult { exit_code: 2, stderr: "eggs: the sheet would replace the design\n" }
+    expect read_file("in.svg") == text
+  })
+}
+
 test "a garland that follows its band is as large as fits, whatever its least" with scenarios {
   text = """
     motif garland {each("least 70%", "", "least 20%")}
@@ -965,12 +1131,22 @@ fn bleach_design(is_reversed: Bool, used: Size) -> Text {
 
 test "29 baths, where 15 would do, come with a warning" with scenarios {
   set_time_limit(120s)
-  with_design(bleach_design(true, 15), () => {
-    printed = run_eggs().stdout
-    lines = printed.lines()
-    expect lines[0].count(" > ") == 29
-    expect lines[1..3] == ["This order may not be the shortest.", ""]
-  })
+  var stdout = """
+    Dye order: white > {List.filled_by(15, at => "d{15 - at}").join(" > bleach > ")}
+    This order may not be the shortest.
+
+    1. Wax what stays white, then dye the egg d15.
+       - dividing lines
+
+    """
+  for done in 1..15 {
+    stdout.add("{2 * done}. Wax what stays d{16 - done}, then dye the egg bleach.\n")
+    stdout.add("   - band 1, d{16 - done} ground\n")
+    stdout.add("{2 * done + 1}. Add no wax, then dye the egg d{15 - done}.\n")
+  }
+
+  stdout.add("30. Melt the wax off. Whatever was left bare is d1.\n")
+  with_design(bleach_design(true, 15), () => { expect run_eggs() == CommandResult { stdout } })
 }
 
 test "the same dyes need no warning if six are used, or each gets just one bath" with scenarios {
