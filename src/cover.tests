@@ -3,7 +3,7 @@ import random { Rng }
 import vectors { vec2 }
 import ./design
 import ./egg { Flat }
-import ./motif { turned }
+import ./figures { turned }
 
 // A shape has to be accepted if a circle this wide fits in what's left of it.
 const limit = 0.05

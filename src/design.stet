@@ -2,8 +2,9 @@
 import ./dyes { ColorId, shell }
 import ./egg { Egg }
 import ./fields { Cut, Division }
+import ./figures { Figure, Symmetry }
 import ./fit { Spacing }
-import ./motif { Figure, Layer, Motif, Symmetry }
+import ./motif { Layer, Motif }
 import ./palette { Palette }
 import ./words { Line, Mistake }
 

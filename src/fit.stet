@@ -2,7 +2,8 @@
 import math { pi, tau }
 import ./egg { Egg, Flat, Point, Spot }
 import ./fields { Field }
-import ./motif { Layer, Motif, Outline, Scale, reach_of, subdivided, turned }
+import ./figures { Outline, subdivided, turned }
+import ./motif { Layer, Motif, Scale, reach_of }
 import ./region { Region }
 
 // The space that one motif has to itself.

@@ -1,6 +1,6 @@
 import vectors { vec2 }
 import ./fields { Cut, Division }
-import ./motif { Figure, Symmetry }
+import ./figures { Figure, Symmetry }
 import ./samples
 
 const ball = Egg(40.0, 40.0, 0.5)

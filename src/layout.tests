@@ -2,6 +2,7 @@ import math { pi, tau }
 import random
 import vectors { vec2 }
 import ./fields { Cut, Division }
+import ./figures { turned }
 import ./model { Cell }
 import ./samples { Sample }
 import ./view { View }
@@ -151,7 +152,7 @@ test "wide lines leave no bare holes where they meet at a tip" {
   shapes = dividing_lines(wide, 5.0).flat_map(line => end.project(wide.egg, line))
   for radius in [0.3, 1.0, 2.4] {
     for degrees in 0..360 by 10 {
-      point = motif.turned(vec2(0.0, radius), F64(degrees))
+      point = turned(vec2(0.0, radius), F64(degrees))
       expect shapes.any(corners => model.winding(corners, point) != 0)
     }
   }
@@ -314,10 +315,7 @@ test "copies that are kept at stylus width still keep clear of their borders" (
 
 // Whether the area has all of a circle on the shell.
 fn has_circle(egg: Egg, area: Area, center: Spot, width: F64) -> Bool {
-  rim = egg.wrap(
-    center,
-    List.filled_by(24, at => motif.turned(vec2(0.0, width / 2.0), 15.0 * F64(at))),
-  )
+  rim = egg.wrap(center, List.filled_by(24, at => turned(vec2(0.0, width / 2.0), 15.0 * F64(at))))
   patches = area.regions.map(spots => spots.map(spot => vec2(spot.around, spot.down)))
   rim
     .map(point => egg.spot_at(point))

@@ -1,4 +1,4 @@
-import ./motif { Figure, Symmetry }
+import ./figures { Figure, Symmetry }
 
 const ball = Egg(40.0, 40.0, 0.5)
 

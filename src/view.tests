@@ -1,5 +1,5 @@
 import ./fields { Cut, Division }
-import ./motif { Figure, Symmetry }
+import ./figures { Figure, Symmetry }
 
 const hen = Egg(58.0, 44.0, 0.56)
 
