@@ -7,8 +7,8 @@ import ./egg { Flat }
 // size.
 const speck = 1.0 / 300.0
 
-// With rows this close, any bare circle 0.029 mm across holds such a square. The thinnest patch
-// that has to be found is 0.05 mm thick, and even if it's a triangle, it holds a circle of 0.033.
+// Rows are never farther apart than this, however large `finest` is. So a shape that shows as it's
+// drawn isn't lost between the rows merely because a copy of it is small.
 const widest_row_spacing = 0.025
 
 pub data Disc { center: Flat, radius: F64 }
@@ -50,7 +50,8 @@ fn Bounds.meets(self, other: Bounds) -> Bool {
 }
 
 // No bare circle that's `finest` across is missed, and a smaller patch may be found too.
-pub fn shows(shape: [Piece], later: [Piece], finest: F64 = 0.029) -> Bool {
+pub fn shows(shape: [Piece], later: [Piece], finest: F64) -> Bool {
+  // With rows this close, any such circle holds a speck that stands on one of them.
   row_spacing = min((finest.powi(2) - speck.powi(2)).sqrt() - speck, widest_row_spacing)
   bounds = Bounds.of(shape.map(piece => piece.bounds.low) + shape.map(piece => piece.bounds.high))
   var covers = later.filter(piece => piece.bounds.meets(bounds))

@@ -4,6 +4,7 @@ import ./egg { Egg }
 import ./fields { Cut, Division }
 import ./figures { Figure, Symmetry }
 import ./fit { Spacing }
+import ./hidden { find_hidden_layer }
 import ./motif { Layer, Motif }
 import ./palette { Palette }
 import ./words { Line, Mistake }
@@ -166,7 +167,7 @@ fn read_motifs(blocks: [Block], palette: Palette, stylus: F64) -> List<Motif> {
 
     layers = block.body.map(line => read_layer(line, palette, stylus))
     motif = Motif(name, least, layers, stylus)
-    if motif.find_hidden_layer() is some(at) {
+    if find_hidden_layer(motif) is some(at) {
       fail block.body[at].mistake(
         "none of this shape would show: it's flat, or later shapes cover it"
       )

@@ -5,6 +5,7 @@ import ./egg { Egg, Spot }
 import ./fields { Field }
 import ./fit { Room }
 import ./ground
+import ./hidden { covered_layers }
 import ./motif { Motif, Scale }
 import ./region { Region }
 import ./words { Mistake }
@@ -191,7 +192,7 @@ fn stamp_of(design: Design, room: Room, motif: Motif, turn: F64) -> Stamp {
     none => result.layers.is_empty()
     some(percent) => result.layers.size == motif.layers.size
       and every at, layer in motif.widened_for(percent).layers {
-        if motif.covered_layers(percent).has(at) {
+        if covered_layers(motif, percent).has(at) {
           result.layers[at].is_empty()
         } else {
           result.layers[at].size == layer.outlines.size and every nth, outline in layer.outlines {
@@ -205,7 +206,7 @@ fn stamp_of(design: Design, room: Room, motif: Motif, turn: F64) -> Stamp {
     else return Stamp { scale: none, layers: [] }
   var layers = motif.widened_for(scale).layers
     .map(layer => layer.outlines.map(outline => room.place(design.egg, outline, turn, scale)))
-  for at in motif.covered_layers(scale) { layers[at] = [] }
+  for at in covered_layers(motif, scale) { layers[at] = [] }
   Stamp { scale, layers }
 }
 

@@ -21,8 +21,15 @@ pub fn Layer.new(name: Str, color: ColorId, figure: Figure, symmetry: Symmetry) 
   Layer { name, color, figure, symmetry, outlines, discs }
 }
 
+pub fn Layer.with_pen_width(self, width: F64) -> Layer {
+  Layer(@name, @color, @figure.with_pen_width(width), @symmetry)
+}
+
 // A size, as a percentage of the size that was drawn.
 pub type Scale = Int where 1 <= it <= 100
+
+// The length to draw, for it to measure `millimeters` in a copy of this size.
+pub fn before_shrinking(millimeters: F64, scale: Scale) -> F64 { millimeters * 100.0 / F64(scale) }
 
 // Later layers lie over earlier ones. `stylus` is the width that its lines, curls and dots can't
 // shrink below, which is 0 if the design gives none. `outermost` has its farthest corner in each of
@@ -65,7 +72,7 @@ fn Layer.widened_for(self, scale: Scale, stylus: F64) -> Layer {
   }
 
   if not is_too_fine(@figure, scale, stylus) { return self }
-  Layer(@name, @color, @figure.with_pen_width(stylus * 100.0 / F64(scale)), @symmetry)
+  @with_pen_width(before_shrinking(stylus, scale))
 }
 
 spec fn is_width(millimeters: F64) -> Bool { 0.0 <= millimeters <= 400.0 }
@@ -77,7 +84,7 @@ pub fn Motif.is_widened_for(self, scale: Scale) -> Bool {
   @layers.any(layer => is_too_fine(layer.figure, scale, @stylus))
 }
 
-fn is_too_fine(figure: Figure, scale: Scale, stylus: F64) -> Bool {
+pub fn is_too_fine(figure: Figure, scale: Scale, stylus: F64) -> Bool {
   figure.pen_width() is some(width) and width * F64(scale) / 100.0 < stylus - rounding
 }
 
@@ -91,60 +98,4 @@ pub fn reach_of(layers: [Layer]) -> F64 {
   }
 
   reach
-}
-
-// Finds a layer that has no area of its own, since it's flat or later layers cover all of it. Such
-// a layer could call for a bath that leaves no trace.
-pub fn Motif.find_hidden_layer(self) -> Size? {
-  pieces = @layers.flat_map(layer => layer.pieces())
-  var start = 0
-  for at, layer in @layers {
-    end = start + layer.discs.size + layer.outlines.size
-    if not cover.shows(pieces[start..end], pieces[end..]) { return at }
-    start = end
-  }
-
-  none
-}
-
-fn Layer.pieces(self) -> List<Piece> {
-  @discs.map(Piece.of_disc) + @outlines.map(outline => Piece.of_outline(outline))
-}
-
-// In a shrunk copy, what's within 0.02 mm of a shape at stylus width counts as covered. The fringe
-// is a little wider than that, since a curl's straight steps cut its corners.
-const fringe_width = 0.0205
-
-// A patch 0.05 mm thick has to stay, even with a fringe on every side.
-const finest_patch = 0.05 - 2.0 * fringe_width
-
-// The layers that are lost, in a copy of this size, under later ones that are kept at stylus width.
-pub fn Motif.covered_layers(self, scale: Scale) -> List<Size> {
-  claim every at in result {
-    any later in at + 1..@layers.size { is_too_fine(@layers[later].figure, scale, @stylus) }
-  }
-
-  top = @layers.find_last_where(layer => is_too_fine(layer.figure, scale, @stylus)) else return []
-  widened = @widened_for(scale)
-  fringes = @layers.map(layer => layer.with_fringe(scale, @stylus))
-
-  // This goes from the top down, since a layer that's left out can't cover another.
-  var covered = List<Size>(), covers = List<Piece>()
-  for at, layer in reverse widened.layers {
-    if at < top and not cover.shows(layer.pieces(), covers, finest_patch * 100.0 / F64(scale)) {
-      covered.push(at)
-      continue
-    }
-
-    if fringes[at] is some(fringe) { covers.append(fringe.pieces()) }
-    covers.append(layer.pieces())
-  }
-
-  covered
-}
-
-// Only a layer that's kept at stylus width has a fringe.
-fn Layer.with_fringe(self, scale: Scale, stylus: F64) -> Layer? {
-  if not is_too_fine(@figure, scale, stylus) { return none }
-  @widened_for(scale, stylus + 2.0 * fringe_width)
 }
