@@ -1,9 +1,10 @@
 // Finds where a motif sits in a field, and how large it can be there.
 import math { pi, tau }
+import ./copies { MotifCopy }
 import ./egg { Egg, Flat, Point, Spot }
 import ./fields { Field }
 import ./figures { Outline, subdivided, turned }
-import ./motif { Layer, Motif, Scale, reach_of }
+import ./motif { Motif, Scale }
 import ./region { Region }
 
 // The space that one motif has to itself.
@@ -86,18 +87,18 @@ fn Spacing.margin(self) -> F64 { @line_width / 2.0 + @gap }
 // Returns none if the motif has to be dropped. `turn` is in degrees, clockwise.
 pub fn Room.fit(self, egg: Egg, motif: Motif, turn: F64, spacing: Spacing) -> Scale? {
   claim if result is some(scale) {
-    motif.least <= scale <= 100 and @holds(egg, motif, turn, spacing, scale)
+    motif.least <= scale <= 100 and @fits_at(egg, motif, turn, spacing, scale)
   }
 
   // No size that's allowed and fits is passed over.
   claim every other in motif.least..=100 {
-    if @holds(egg, motif, turn, spacing, other) { result is some(scale) and scale >= other }
+    if @fits_at(egg, motif, turn, spacing, other) { result is some(scale) and scale >= other }
   }
 
   // Every size is tried, since a motif may fit where a smaller copy doesn't. Shrinking can pull its
   // shapes off a curved band, or into a narrower part of the field.
   for scale in reverse motif.least..101 {
-    if @holds(egg, motif, turn, spacing, scale) { return scale }
+    if @fits_at(egg, motif, turn, spacing, scale) { return scale }
   }
 
   none
@@ -117,18 +118,11 @@ pub proof fn lowering_least_loses_nothing(
   }
 }
 
-fn Room.holds(self, egg: Egg, motif: Motif, turn: F64, spacing: Spacing, scale: Scale) -> Bool {
-  // This rules out most sizes quickly, however busy the motif is.
-  if not posed(motif.outermost, turn, scale).all(point => @may_hold(egg, point, spacing)) {
-    return false
-  }
-
-  // Shapes that are kept at stylus width take more room. The test only saves copying a busy motif.
-  if motif.is_widened_for(scale) {
-    @holds_outlines(egg, motif.widened_for(scale).layers, turn, spacing, scale)
-  } else {
-    @holds_outlines(egg, motif.layers, turn, spacing, scale)
-  }
+// This is the test of fit.
+fn Room.fits_at(self, egg: Egg, motif: Motif, turn: F64, spacing: Spacing, scale: Scale) -> Bool {
+  // A few corners rule out most sizes quickly, however busy the motif is.
+  posed(motif.outermost, turn, scale).all(point => @may_hold(egg, point, spacing))
+    and @holds_outlines(egg, MotifCopy(motif, scale), turn, spacing)
 }
 
 // Whether one point lands clear of the border, even if it has gone around the egg to get there.
@@ -142,20 +136,13 @@ fn Room.may_hold(self, egg: Egg, drawn: Flat, spacing: Spacing) -> Bool {
     and distance(point, @border) >= spacing.margin()
 }
 
-fn Room.holds_outlines(
-  self,
-  egg: Egg,
-  layers: [Layer],
-  turn: F64,
-  spacing: Spacing,
-  scale: Scale,
-) -> Bool {
+fn Room.holds_outlines(self, egg: Egg, shrunk: MotifCopy, turn: F64, spacing: Spacing) -> Bool {
   // No two spots are farther apart than the tips.
-  if reach_of(layers) * F64(scale) / 100.0 > egg.tip_to_tip() { return false }
+  if shrunk.reach() > egg.tip_to_tip() { return false }
 
   // The points that are tried are within a gap of each other, so no line can slip between them.
-  layers.all(layer => layer.outlines.all(outline => {
-    drawn = posed(outline, turn, scale)
+  shrunk.layers.all(layer => layer.outlines.all(outline => {
+    drawn = posed(outline, turn, shrunk.scale)
     start = @spot_reached(egg, drawn[0])
     if not @contains(start) { return false }
 

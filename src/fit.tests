@@ -1,6 +1,7 @@
 import vectors { vec2 }
 import ./fields { Cut, Division }
 import ./figures { Figure, Symmetry }
+import ./motif { Layer }
 import ./samples
 
 const ball = Egg(40.0, 40.0, 0.5)
@@ -203,9 +204,7 @@ test "a copy has the size that trying all its outlines at every percent gives" (
 
   var largest: Scale? = none
   for scale in 1..=100 {
-    if room.holds_outlines(hen, pair.widened_for(scale).layers, F64(turn), spacing, scale) {
-      largest = scale
-    }
+    if room.holds_outlines(hen, MotifCopy(pair, scale), F64(turn), spacing) { largest = scale }
   }
 
   expect room.fit(hen, pair, F64(turn), spacing) == largest

@@ -1,7 +1,8 @@
 // Judges which of a motif's layers can't be seen. Such a layer could call for a bath that leaves no
 // trace, so it's refused in a motif as it's drawn, and left out of a shrunk copy.
+import ./copies { MotifCopy }
 import ./cover { Piece }
-import ./motif { Layer, Motif, Scale, before_shrinking, is_too_fine }
+import ./motif { Layer, Motif, before_shrinking }
 
 // A patch or rim this thick always counts as showing. A thinner one may go either way.
 const visible_thickness = 0.05
@@ -25,25 +26,21 @@ pub fn find_hidden_layer(motif: Motif) -> Size? {
   none
 }
 
-// The layers that are lost, in a copy of this size, under later ones that are kept at stylus width.
-pub fn covered_layers(motif: Motif, scale: Scale) -> List<Size> {
+// The layers that are lost under later ones that are kept at stylus width.
+pub fn covered_layers(shrunk: MotifCopy) -> List<Size> {
   claim every at in result {
-    any later in at + 1..motif.layers.size {
-      is_too_fine(motif.layers[later].figure, scale, motif.stylus)
-    }
+    any later in at + 1..shrunk.layers.size { shrunk.is_widened[later] }
   }
 
-  top = motif.layers.find_last_where(layer => is_too_fine(layer.figure, scale, motif.stylus))
-    else return []
-  widened = motif.widened_for(scale)
-  fringes = motif.layers.map(layer => with_fringe(layer, scale, motif.stylus))
+  top = shrunk.is_widened.find_last_where(is_widened => is_widened) else return []
+  fringes = List.filled_by(shrunk.layers.size, at => with_fringe(shrunk, at))
 
   // A visible patch has to stay, even with a fringe on every side.
-  finest = before_shrinking(visible_thickness - 2.0 * fringe_width, scale)
+  finest = before_shrinking(visible_thickness - 2.0 * fringe_width, shrunk.scale)
 
   // This goes from the top down, since a layer that's left out can't cover another.
   var covered = List<Size>(), covers = List<Piece>()
-  for at, layer in reverse widened.layers {
+  for at, layer in reverse shrunk.layers {
     if at < top and not cover.shows(pieces_of(layer), covers, finest) {
       covered.push(at)
       continue
@@ -58,9 +55,10 @@ pub fn covered_layers(motif: Motif, scale: Scale) -> List<Size> {
 
 // Only a layer that's kept at stylus width has a fringe. It was drawn with a round pen, so a wider
 // pen on the same path adds an even fringe all around it.
-fn with_fringe(layer: Layer, scale: Scale, stylus: F64) -> Layer? {
-  if not is_too_fine(layer.figure, scale, stylus) { return none }
-  layer.with_pen_width(before_shrinking(stylus + 2.0 * fringe_width, scale))
+fn with_fringe(shrunk: MotifCopy, at: Size) -> Layer? {
+  if not shrunk.is_widened[at] { return none }
+  width = before_shrinking(shrunk.stylus + 2.0 * fringe_width, shrunk.scale)
+  shrunk.layers[at].with_pen_width(width)
 }
 
 fn pieces_of(layer: Layer) -> List<Piece> {

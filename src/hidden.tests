@@ -2,6 +2,7 @@ import random { Rng }
 import vectors { vec2 }
 import ./egg { Flat }
 import ./figures { Figure, Symmetry, turned }
+import ./motif { Scale }
 
 const origin: Flat = vec2(0.0, 0.0)
 
@@ -32,13 +33,13 @@ test "lines at stylus width can cover a petal or a polygon between them" {
     :line([bottom + aside, top + aside], 0.4),
   ]
   under = Motif { ..stack([between] + rails), stylus: 0.4 }
-  expect covered_layers(under, 100) == [] and covered_layers(under, 57) == []
-  expect covered_layers(under, 54) == [0]
-  expect covered_layers(under, 50) == [0] and covered_layers(under, 20) == [0]
+  expect covered_layers(MotifCopy(under, 100)) == [] and covered_layers(MotifCopy(under, 57)) == []
+  expect covered_layers(MotifCopy(under, 54)) == [0]
+  expect covered_layers(MotifCopy(under, 50)) == [0] and covered_layers(MotifCopy(under, 20)) == [0]
 
   // However small it gets, it isn't lost if it's on top. The first rail is, at 0.008 mm from the
   // next.
-  expect covered_layers(Motif { ..stack(rails + [between]), stylus: 0.4 }, 1) == [0]
+  expect covered_layers(MotifCopy(Motif { ..stack(rails + [between]), stylus: 0.4 }, 1)) == [0]
 }
 
 // Lets a test describe a shrunk copy in its own millimeters, at any place and turn. `pen` is a
@@ -66,7 +67,7 @@ fn Shrunk.point(self, x: F64, y: F64) -> Flat {
 fn Shrunk.level(self, y: F64) -> List<Flat> { [@point(-1.0, y), @point(1.0, y)] }
 
 fn Shrunk.left_out(self, figures: [Figure]) -> List<Size> {
-  covered_layers(Motif { ..stack(figures), stylus: @stylus }, @scale).sorted()
+  covered_layers(MotifCopy(Motif { ..stack(figures), stylus: @stylus }, @scale)).sorted()
 }
 
 test "a rim within 0.02 mm of a shape at stylus width is left out, and one of 0.05 stays" (

@@ -1,4 +1,5 @@
 // Turns a design into the colored areas on its egg.
+import ./copies { MotifCopy }
 import ./design { Band, Design }
 import ./dyes { ColorId }
 import ./egg { Egg, Spot }
@@ -117,7 +118,7 @@ fn Layout.add_grounds(edit self, design: Design, band: Band, number: Int) {
 
 // A motif as it was fitted into one row of a field. It has no layers if it was dropped, and a layer
 // has no regions if it was covered.
-data Stamp { scale: Scale?, layers: List<List<Region>> }
+data Stamp { scale: Scale?, is_widened: Bool, layers: List<List<Region>> }
 
 fn Layout.add_motifs(edit self, design: Design, band: Band, number: Int) {
   // Like fields share one fitting, so that they come out exactly alike.
@@ -149,14 +150,20 @@ fn Layout.add_stamp(edit self, stamp: Stamp, motif: Motif, band: Int, row: Int?,
           row,
           motif: motif.name,
           scale: stamp.scale,
-          is_widened: stamp.scale is some(percent) and motif.is_widened_for(percent),
+          is_widened: stamp.is_widened,
         }
     )
   }
 
   if stamp.scale != 100 {
-    is_widened = stamp.scale is some(scale) and motif.is_widened_for(scale)
-    crowding = Crowding { band, row, motif: motif.name, scale: stamp.scale, is_widened }
+    crowding = Crowding {
+      band,
+      row,
+      motif: motif.name,
+      scale: stamp.scale,
+      is_widened: stamp.is_widened,
+    }
+
     @crowded.get_or_insert(crowding, 0) += 1
   }
 
@@ -185,29 +192,37 @@ fn rooms_of(egg: Egg, band: Band, field: Field) -> List<Room> {
 }
 
 fn stamp_of(design: Design, room: Room, motif: Motif, turn: F64) -> Stamp {
-  // The size that's reported is the one that was fitted, and every shape that shows is placed at
-  // that size.
-  claim result.scale == room.fit(design.egg, motif, turn, design.spacing)
-  claim match result.scale {
-    none => result.layers.is_empty()
-    some(percent) => result.layers.size == motif.layers.size
-      and every at, layer in motif.widened_for(percent).layers {
-        if covered_layers(motif, percent).has(at) {
-          result.layers[at].is_empty()
-        } else {
-          result.layers[at].size == layer.outlines.size and every nth, outline in layer.outlines {
-            identical(result.layers[at][nth], room.place(design.egg, outline, turn, percent))
-          }
-        }
-      }
+  // The copy that's placed and reported has the size that was fitted.
+  claim match room.fit(design.egg, motif, turn, design.spacing) {
+    none => result.scale is none and not result.is_widened and result.layers.is_empty()
+    some(percent) => result.scale == percent
+      and identical(result, Stamp.of_copy(design.egg, room, MotifCopy(motif, percent), turn))
   }
 
   scale = room.fit(design.egg, motif, turn, design.spacing)
-    else return Stamp { scale: none, layers: [] }
-  var layers = motif.widened_for(scale).layers
-    .map(layer => layer.outlines.map(outline => room.place(design.egg, outline, turn, scale)))
-  for at in covered_layers(motif, scale) { layers[at] = [] }
-  Stamp { scale, layers }
+    else return Stamp { scale: none, is_widened: false, layers: [] }
+  Stamp.of_copy(design.egg, room, MotifCopy(motif, scale), turn)
+}
+
+fn Stamp.of_copy(egg: Egg, room: Room, shrunk: MotifCopy, turn: F64) -> Stamp {
+  claim result.scale == shrunk.scale and result.is_widened == shrunk.has_widened_layer()
+
+  // Every shape that shows is placed at the copy's size.
+  claim result.layers.size == shrunk.layers.size and every at, layer in shrunk.layers {
+    if covered_layers(shrunk).has(at) {
+      result.layers[at].is_empty()
+    } else {
+      result.layers[at].size == layer.outlines.size and every nth, outline in layer.outlines {
+        identical(result.layers[at][nth], room.place(egg, outline, turn, shrunk.scale))
+      }
+    }
+  }
+
+  var layers = shrunk.layers.map(
+    layer => layer.outlines.map(outline => room.place(egg, outline, turn, shrunk.scale))
+  )
+  for at in covered_layers(shrunk) { layers[at] = [] }
+  Stamp { scale: shrunk.scale, is_widened: shrunk.has_widened_layer(), layers }
 }
 
 fn shifted(spots: [Spot], radians: F64) -> List<Spot> {
