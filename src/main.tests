@@ -1,6 +1,47 @@
 // These tests run the real main on a simulated machine.
 import server/scenarios { CommandResult, read_file, run_command }
 
+// A test writes out its whole design, and may use these for some of the lines. Each is a run of
+// whole lines, with no newline at the end.
+const hen = "egg 58 by 44\nshell white #fbf6ea"
+const ball = "egg 44 by 44 widest 50%\nshell white #fbf6ea"
+
+// In both of these tables, neither of green and red covers the other.
+const rivals_on_yellow = """
+  dye yellow #f7c520 covers white
+  dye green #3f9b4b covers white yellow
+  dye red #c4211d covers white yellow
+  """
+
+const rivals_under_black = """
+  dye green #3f9b4b covers white
+  dye red #b81d24 covers white
+  dye black #111111 covers white green red
+  """
+
+fn with_design(text: Str, scene: fn()) {
+  scenarios.run(main, autostart: false, files: [("in.egg", text)], scene)
+}
+
+fn run_eggs() -> CommandResult { run_command("in.egg out.svg") }
+
+// Runs the design with no sheet, and then over an old one. A run that succeeds has to save its
+// sheet both times, and any other has to leave the file as it was.
+fn expect_run(text: Str, expected: CommandResult) {
+  with_design(text, () => {
+    old_sheets: List<Text?> = [none, "old"]
+    for old_sheet in old_sheets {
+      if old_sheet is some(contents) { scenarios.write_file("out.svg", contents) }
+      expect run_eggs() == expected
+      if expected.exit_code == 0 {
+        expect read_file("out.svg") is some(svg) and svg.contains("</svg>")
+      } else {
+        expect read_file("out.svg") == old_sheet
+      }
+    }
+  })
+}
+
 const sample = """
   egg 58 by 44
   shell white #ffffff
@@ -19,14 +60,8 @@ const sample = """
     ground red
   """
 
-fn with_design(text: Str, scene: fn()) {
-  scenarios.run(main, autostart: false, files: [("in.egg", text)], scene)
-}
-
-fn run_eggs() -> CommandResult { run_command("in.egg out.svg") }
-
-test "prints the stages, and the motifs that were crowded" with scenarios {
-  expected = """
+test "prints the steps, and the motifs that were crowded" with scenarios {
+  stdout = """
     Dye order: white > green > orange > red
 
     1. Wax what stays white, then dye the egg green.
@@ -41,7 +76,7 @@ test "prints the stages, and the motifs that were crowded" with scenarios {
        - band 1, row 2, seed: 12 shrunk to 85%
 
     """
-  with_design(sample, () => { expect run_eggs() == CommandResult { stdout: expected } })
+  expect_run(sample, CommandResult { stdout })
 }
 
 test "saves the sheet of the plan that it prints, in place of an old one" with scenarios {
@@ -56,18 +91,12 @@ test "saves the sheet of the plan that it prints, in place of an old one" with s
 
 test "names two colors that can't share an egg" with scenarios {
   stderr = "eggs: no dye order works: neither green nor red can come after the other\n"
-  with_design(sample.replace("white orange", "white"), () => {
-    expect run_eggs() == CommandResult { exit_code: 1, stderr }
-    expect read_file("out.svg") is none
-  })
+  expect_run(sample.replace("white orange", "white"), CommandResult { exit_code: 1, stderr })
 }
 
 test "names a color that can't be reached" with scenarios {
   stderr = "eggs: no dye order works: no baths lead from the bare shell to blue\n"
-  with_design(sample.replace("dot green", "dot blue"), () => {
-    expect run_eggs() == CommandResult { exit_code: 1, stderr }
-    expect read_file("out.svg") is none
-  })
+  expect_run(sample.replace("dot green", "dot blue"), CommandResult { exit_code: 1, stderr })
 }
 
 test "a color that only dropped motifs have needs no bath" with scenarios {
@@ -78,8 +107,8 @@ test "a color that only dropped motifs have needs no bath" with scenarios {
 
 test "a plain egg needs nothing" with scenarios {
   stdout = "Dye order: brown\n\nThe egg stays brown, so it needs no wax and no dye.\n"
-  with_design("egg 58 by 44\nshell brown tan\nlines brown width 1\nband to 100%", () => {
-    expect run_eggs() == CommandResult { stdout }
+  expect_run("egg 58 by 44\nshell brown tan\nlines brown width 1\nband to 100%", CommandResult {
+    stdout,
   })
 }
 
@@ -133,58 +162,45 @@ test "a name can't send commands to the terminal" with scenarios {
   })
 }
 
-// Neither of green and red covers the other. What follows this begins on line 7.
-const rival_dyes = """
-  egg 58 by 44
-  shell white #fbf6ea
-  dye green #3f9b4b covers white
-  dye red #b81d24 covers white
-  dye black #111111 covers white green red
-  lines white width 0.6
-
+// What follows this begins on line 9.
+fn seed_design(rest: [Str]) -> Text {
   """
-
-fn expect_refused(lines: [Str], message: Str) {
-  with_design(rival_dyes + lines.join("\n"), () => {
-    scenarios.write_file("out.svg", "old")
-    expect run_eggs() == CommandResult { exit_code: 2, stderr: "eggs: {message}\n" }
-    expect read_file("out.svg") == "old"
-  })
+    {hen}
+    {rivals_under_black}
+    lines white width 0.6
+    motif seed
+      dot white 0,0 width 2
+    {rest.join("\n")}
+    """
 }
-
-fn expect_planned(lines: [Str], stdout: Str) {
-  with_design(rival_dyes + lines.join("\n"), () => {
-    expect run_eggs() == CommandResult { stdout }
-  })
-}
-
-const seed_motif = "motif seed\ndot white 0,0 width 2"
 
 test "a list with more entries than its band has fields is refused" with scenarios {
   berry = "motif berry\ndot red 0,0 width 2"
-  expect_refused(
-    [seed_motif, berry, "band to 100%", "ground black", "motifs seed berry", "rows 4"],
-    "line 13: 'motifs' has 2 entries, but this band has only 1 field",
+  (text, message) = each(
+    (
+      seed_design([berry, "band to 100%", "ground black", "motifs seed berry", "rows 4"]),
+      "line 13: 'motifs' has 2 entries, but this band has only 1 field",
+    ),
+    (
+      seed_design(["band to 100% in 2 panels", "ground red black green"]),
+      "line 10: 'ground' has 3 entries, but this band has only 2 fields",
+    ),
+    (
+      seed_design([
+        "band to 100% in 2 zigzags",
+        "ground black",
+        "motifs seed",
+        "turns 0 90 180 270 45",
+      ]),
+      "line 12: 'turns' has 5 entries, but this band has only 4 fields",
+    ),
   )
-  expect_refused(
-    ["band to 100% in 2 panels", "ground red black green"],
-    "line 8: 'ground' has 3 entries, but this band has only 2 fields",
-  )
-  expect_refused(
-    [
-      seed_motif,
-      "band to 100% in 2 zigzags",
-      "ground black",
-      "motifs seed",
-      "turns 0 90 180 270 45",
-    ],
-    "line 12: 'turns' has 5 entries, but this band has only 4 fields",
-  )
+  expect_run(text, CommandResult { exit_code: 2, stderr: "eggs: {message}\n" })
 }
 
-test "a list that's no longer than that is dealt, evenly or not" with scenarios {
+test "a list with no more entries than that is dealt, evenly or not" with scenarios {
   lists = "ground black black black red\nmotifs seed - seed\nturns 0 90 180 270"
-  expected = """
+  stdout = """
     Dye order: white > red > black
 
     1. Wax what stays white, then dye the egg red.
@@ -195,21 +211,40 @@ test "a list that's no longer than that is dealt, evenly or not" with scenarios 
     3. Melt the wax off. Whatever was left bare is black.
 
     """
-  expect_planned([seed_motif, "band to 100% in 2 zigzags", lists], expected)
+  expect_run(seed_design(["band to 100% in 2 zigzags", lists]), CommandResult { stdout })
 }
-
-const hidden = "none of this shape would show: it's flat, or later shapes cover it"
 
 test "a dot under the round end of a line is refused, whatever the ground" with scenarios {
   (width, end, ground) = each((2, "3,5", "red"), (12, "1,3", "black"))
-  pin = "motif pin\ndot green 0,0 width {width}\nline white 0,0 {end} width {width}"
-  band = "band to 100% in 4 panels\nground {ground}\nmotifs pin"
-  expect_refused([pin, band], "line 8: {hidden}")
+  text = """
+    {hen}
+    {rivals_under_black}
+    lines white width 0.6
+    motif pin
+      dot green 0,0 width {width}
+      line white 0,0 {end} width {width}
+    band to 100% in 4 panels
+      ground {ground}
+      motifs pin
+    """
+  stderr = "eggs: line 8: none of this shape would show: it's flat, or later shapes cover it\n"
+  expect_run(text, CommandResult { exit_code: 2, stderr })
 }
 
 test "a thin rim gets its bath, and the smallest dot gets its wax" with scenarios {
-  pin = "motif pin\ndot green 0,0 width 2.2\nline white 0,0 3,5 width 2\ndot white -3,-3 width 0.1"
-  expected = """
+  text = """
+    {hen}
+    {rivals_under_black}
+    lines white width 0.6
+    motif pin
+      dot green 0,0 width 2.2
+      line white 0,0 3,5 width 2
+      dot white -3,-3 width 0.1
+    band to 100% in 4 panels
+      ground black
+      motifs pin
+    """
+  stdout = """
     Dye order: white > green > black
 
     1. Wax what stays white, then dye the egg green.
@@ -221,23 +256,12 @@ test "a thin rim gets its bath, and the smallest dot gets its wax" with scenario
     3. Melt the wax off. Whatever was left bare is black.
 
     """
-  expect_planned([pin, "band to 100% in 4 panels", "ground black", "motifs pin"], expected)
-}
-
-// Gives the design an egg and a white shell, on lines 1 and 2.
-fn expect_run(
-  text: Str,
-  expected: CommandResult,
-  opening: Str = "egg 58 by 44\nshell white #fbf6ea",
-) {
-  with_design("{opening}\n{text}", () => {
-    expect run_eggs() == expected
-    expect (read_file("out.svg") is not none) == (expected.exit_code == 0)
-  })
+  expect_run(text, CommandResult { stdout })
 }
 
 test "a color that the egg has twice is waxed the first time" with scenarios {
   text = """
+    {hen}
     dye orange #f0801c covers white green
     dye green #3f9b4b covers orange
     dye red #c4211d covers orange
@@ -263,6 +287,7 @@ test "a color that the egg has twice is waxed the first time" with scenarios {
 
 test "lines that take the final dye are never waxed" with scenarios {
   text = """
+    {hen}
     dye red crimson covers white blue
     dye blue navy covers white red
     lines blue width 0.6
@@ -289,6 +314,7 @@ test "lines that take the final dye are never waxed" with scenarios {
 
 test "a motif on a tip is shrunk or dropped to suit its cap" with scenarios {
   text = """
+    {ball}
     dye red #c4211d covers white
     lines white width 0.6 gap 1
     motif sun
@@ -315,11 +341,12 @@ test "a motif on a tip is shrunk or dropped to suit its cap" with scenarios {
        - band 3, sun: 1 dropped
 
     """
-  expect_run(text, CommandResult { stdout }, "egg 44 by 44 widest 50%\nshell white #fbf6ea")
+  expect_run(text, CommandResult { stdout })
 }
 
 test "each row has its own entry, which counts just the copies that were shrunk" with scenarios {
   text = """
+    {ball}
     dye red #c4211d covers white
     lines white width 0.6
     motif leaf
@@ -348,11 +375,13 @@ test "each row has its own entry, which counts just the copies that were shrunk"
        - band 2, row 3, leaf: 2 shrunk to 78%
 
     """
-  expect_run(text, CommandResult { stdout }, "egg 44 by 44 widest 50%\nshell white #fbf6ea")
+  expect_run(text, CommandResult { stdout })
 }
 
 test "an egg whose only color is in dropped motifs needs nothing" with scenarios {
   text = """
+    egg 58 by 44
+    shell brown tan
     dye red #c4211d covers brown
     lines brown width 0.6
     motif moon least 100%
@@ -369,11 +398,12 @@ test "an egg whose only color is in dropped motifs needs nothing" with scenarios
        - band 1, moon: 8 dropped
 
     """
-  expect_run(text, CommandResult { stdout }, "egg 58 by 44\nshell brown tan")
+  expect_run(text, CommandResult { stdout })
 }
 
 test "leaves are dabbed after the wax that holds them in, and need no bath" with scenarios {
   text = """
+    {hen}
     dye yellow #f7c520 covers white
     dye green #3f9b4b covers white yellow
     dye red #c4211d covers white yellow
@@ -406,6 +436,7 @@ test "leaves are dabbed after the wax that holds them in, and need no bath" with
 
 test "dabs follow the dye lines, and a step with nothing to wax is left out" with scenarios {
   text = """
+    {hen}
     dye yellow #f7c520 covers white
     dye green #3f9b4b covers yellow
     dye blue #2a8fc4 covers yellow
@@ -442,6 +473,7 @@ test "dabs follow the dye lines, and a step with nothing to wax is left out" wit
 test "a color that a ground or the lines have gets its bath, though it's on the dab line"
     with scenarios {
   text = """
+    {hen}
     dye yellow #f7c520 covers white
     dye green #3f9b4b covers white yellow
     dye blue #2a8fc4 covers white yellow
@@ -477,6 +509,7 @@ test "a color that a ground or the lines have gets its bath, though it's on the 
 
 test "a dye on the dab line is a bath if that costs no more baths" with scenarios {
   text = """
+    {hen}
     dye orange #f0801c covers white
     dye green #3f9b4b covers white
     dye black #1c1618 covers orange green
@@ -503,6 +536,7 @@ test "a dye on the dab line is a bath if that costs no more baths" with scenario
 
 test "a dab never goes on a dab, and may follow the final bath" with scenarios {
   text = """
+    {hen}
     dye green #3f9b4b covers white
     dye blue #2a8fc4 covers green
     dab green blue
@@ -531,6 +565,7 @@ test "a dab never goes on a dab, and may follow the final bath" with scenarios {
 
 test "an egg with dabs and no bath is melted, and a dropped motif needs no dab" with scenarios {
   text = """
+    {hen}
     dye green #3f9b4b covers white
     dye blue #2a8fc4 covers white
     dab green blue
@@ -560,6 +595,7 @@ test "an egg with dabs and no bath is melted, and a dropped motif needs no dab" 
 
 test "names a group of colors that can't be had together" with scenarios {
   text = """
+    {hen}
     dye yellow #f7c520 covers white
     dye orange #f0801c covers white
     dye red #c4211d covers white
@@ -584,6 +620,7 @@ test "names a group of colors that can't be had together" with scenarios {
 
 test "the shell's color can't be dabbed" with scenarios {
   text = """
+    {hen}
     dye green #3f9b4b covers white
     dye red #c4211d covers white
     dab green white
@@ -598,39 +635,44 @@ test "the shell's color can't be dabbed" with scenarios {
   expect_run(text, CommandResult { exit_code: 2, stderr })
 }
 
+// The motif is a green dot, which may be dabbed.
+fn pin_design(line_color: Str, cut: Str, grounds: Str) -> Text {
+  """
+    {hen}
+    {rivals_under_black}
+    lines {line_color} width 0.6
+    dab green
+    motif pin
+      dot green 0,0 width 2
+    band to 100% in 2 {cut}
+      ground {grounds}
+      motifs pin
+    """
+}
+
 test "a pair is named only if dabbing can't save it" with scenarios {
-  pin = "dab green\nmotif pin\ndot green 0,0 width 2\nband to 100% in 2 panels\nmotifs pin"
-  with_design("{rival_dyes}{pin}\nground red", () => {
+  with_design(pin_design("white", "panels", "red"), () => {
     expect run_eggs().stdout.starts_with("Dye order: white > red\nDabs: green on white\n")
   })
 
   stderr = "eggs: no dye order works: neither green nor red can come after the other\n"
-  with_design("{rival_dyes}{pin}\nground red green", () => {
-    expect run_eggs() == CommandResult { exit_code: 1, stderr }
-  })
+  expect_run(pin_design("white", "panels", "red green"), CommandResult { exit_code: 1, stderr })
 }
 
 test "the lines' color can be dabbed only on an egg that has no lines" with scenarios {
-  (cut, opening) = each(
+  (cut, start) = each(
     ("spaces", "Dye order: white\nDabs: green on white\n\n"),
     ("panels", "Dye order: white > green\n\n"),
   )
-  pin = "dab green\nmotif pin\ndot green 0,0 width 2\nband to 100% in 2 {cut}\nmotifs pin"
-  with_design(rival_dyes.replace("lines white", "lines green") + pin, () => {
-    expect run_eggs().stdout.starts_with(opening)
+  with_design(pin_design("green", cut, "white"), () => {
+    expect run_eggs().stdout.starts_with(start)
   })
 }
 
-const ball = """
-  egg 44 by 44 widest 50%
-  shell white #fbf6ea
-  dye yellow #f7c520 covers white
-  dye green #3f9b4b covers white yellow
-  dye red #c4211d covers white yellow
-  """
-
 test "a curl that's drawn finer than the stylus is refused" with scenarios {
   text = """
+    {ball}
+    {rivals_on_yellow}
     stylus 0.4
     lines white width 0.6
     motif horn least 40%
@@ -641,11 +683,13 @@ test "a curl that's drawn finer than the stylus is refused" with scenarios {
       motifs horn
     """
   stderr = "eggs: line 10: a width of 0.39 is finer than the stylus, which lays 0.4\n"
-  expect_run(text, CommandResult { exit_code: 2, stderr }, ball)
+  expect_run(text, CommandResult { exit_code: 2, stderr })
 }
 
 test "dividing lines that are finer than the stylus are refused" with scenarios {
   text = """
+    {ball}
+    {rivals_on_yellow}
     lines white width 0.6
     stylus 0.7
     motif sun least 40%
@@ -656,11 +700,13 @@ test "dividing lines that are finer than the stylus are refused" with scenarios 
       motifs sun
     """
   stderr = "eggs: line 6: a width of 0.6 is finer than the stylus, which lays 0.7\n"
-  expect_run(text, CommandResult { exit_code: 2, stderr }, ball)
+  expect_run(text, CommandResult { exit_code: 2, stderr })
 }
 
 test "a second stylus line is refused" with scenarios {
   text = """
+    {ball}
+    {rivals_on_yellow}
     stylus 0.4
     lines white width 0.6
     stylus 0.5
@@ -672,11 +718,13 @@ test "a second stylus line is refused" with scenarios {
       motifs sun
     """
   stderr = "eggs: line 8: there's already a line for 'stylus'\n"
-  expect_run(text, CommandResult { exit_code: 2, stderr }, ball)
+  expect_run(text, CommandResult { exit_code: 2, stderr })
 }
 
 test "says which shrunk copies have fine shapes kept at stylus width" with scenarios {
   text = """
+    {ball}
+    {rivals_on_yellow}
     stylus 0.4
     lines white width 0.6
     motif sun least 40%
@@ -706,11 +754,13 @@ test "says which shrunk copies have fine shapes kept at stylus width" with scena
        - band 1, moon: 6 shrunk to 72%
 
     """
-  expect_run(text, CommandResult { stdout }, ball)
+  expect_run(text, CommandResult { stdout })
 }
 
 test "curls and dots are kept at stylus width, and petals and polygons aren't" with scenarios {
   text = """
+    {ball}
+    {rivals_on_yellow}
     lines white width 0.6
     motif horn least 40%
       dot yellow 0,0 width 20
@@ -752,11 +802,13 @@ test "curls and dots are kept at stylus width, and petals and polygons aren't" w
        - band 1, ray: 3 shrunk to 50%
 
     """
-  expect_run(text, CommandResult { stdout }, ball)
+  expect_run(text, CommandResult { stdout })
 }
 
 test "a shape that shrinks to exactly the stylus's width isn't reported as kept" with scenarios {
   text = """
+    {ball}
+    {rivals_on_yellow}
     stylus 0.6
     lines white width 0.6
     motif even least 40%
@@ -791,12 +843,14 @@ test "a shape that shrinks to exactly the stylus's width isn't reported as kept"
        - band 1, under: 4 shrunk to 50%, fine shapes kept at stylus width
 
     """
-  expect_run(text, CommandResult { stdout }, ball)
+  expect_run(text, CommandResult { stdout })
 }
 
 test "a dabbed line is kept at stylus width, and a dropped copy is only reported as dropped"
     with scenarios {
   text = """
+    {ball}
+    {rivals_on_yellow}
     dab green
     stylus 0.5
     lines white width 0.6
@@ -827,11 +881,13 @@ test "a dabbed line is kept at stylus width, and a dropped copy is only reported
        - band 1, moon: 4 dropped
 
     """
-  expect_run(text, CommandResult { stdout }, ball)
+  expect_run(text, CommandResult { stdout })
 }
 
 test "with no stylus line, a line thins with its motif" with scenarios {
   text = """
+    {ball}
+    {rivals_on_yellow}
     lines white width 0.6
     motif sun least 40%
       dot yellow 0,0 width 20
@@ -854,21 +910,27 @@ test "with no stylus line, a line thins with its motif" with scenarios {
        - band 1, sun: 12 shrunk to 50%
 
     """
-  expect_run(text, CommandResult { stdout }, ball)
+  expect_run(text, CommandResult { stdout })
 }
 
-// At 50% the white dot is kept 0.4 wide, and so is the green one under it.
-const eye = """
-  stylus 0.4
-  lines white width 0.6
-  motif eye least 10%
-    dot yellow 0,0 width 20
-    dot green 0,0 width 0.7
-    dot white 0,0 width 0.4
-  band to 100% in 12 panels
-    ground red
-    motifs eye
+// Twelve panels shrink the eye to 50%. The white dot is then kept 0.4 wide, and covers a green one
+// that was drawn up to 0.8 wide.
+fn eye_design(dyes: Str, green_width: F64, panels: Int = 12, rows: Int = 1) -> Text {
   """
+    {ball}
+    {dyes}
+    stylus 0.4
+    lines white width 0.6
+    motif eye least 10%
+      dot yellow 0,0 width 20
+      dot green 0,0 width {green_width}
+      dot white 0,0 width 0.4
+    band to 100% in {panels} panels
+      ground red
+      motifs eye
+      rows {rows}
+    """
+}
 
 test "a shape that's covered by one at stylus width costs no bath or dab, and spoils no order"
     with scenarios {
@@ -886,28 +948,28 @@ test "a shape that's covered by one at stylus width costs no bath or dab, and sp
        - band 1, eye: 12 shrunk to 50%, fine shapes kept at stylus width
 
     """
-
-  // Red can't cover green, or it can, or green can be dabbed.
-  opening = ball + each("", " green", "\ndab green")
-  expect_run(eye.replace("0.7", each("0.7", "0.8")), CommandResult { stdout }, opening)
+  red_covers_green = """
+    dye yellow #f7c520 covers white
+    dye green #3f9b4b covers white yellow
+    dye red #c4211d covers white yellow green
+    """
+  dyes = each(rivals_on_yellow, red_covers_green, "{rivals_on_yellow}\ndab green")
+  expect_run(eye_design(dyes, each(0.7, 0.8)), CommandResult { stdout })
 }
 
 test "a shape that still has a rim in some copy needs its color" with scenarios {
-  text = each(eye.replace("0.7", "0.9"), eye.replace("12 panels", "6 panels") + "\nrows 3")
+  text =
+    each(eye_design(rivals_on_yellow, 0.9), eye_design(rivals_on_yellow, 0.7, panels: 6, rows: 3))
   stderr = "eggs: no dye order works: neither green nor red can come after the other\n"
-  expect_run(text, CommandResult { exit_code: 1, stderr }, ball)
+  expect_run(text, CommandResult { exit_code: 1, stderr })
 }
 
-const red_on_white = """
-  egg 58 by 44
-  shell white #fff
-  dye red #c00 covers white
-  lines white width 0.6
-
-  """
+fn red_design(bands: Str) -> Text {
+  "{hen}\ndye red #c00 covers white\nlines white width 0.6\n{bands}"
+}
 
 test "a second design isn't replaced by a sheet, and an old sheet is" with scenarios {
-  second = "{red_on_white}band to 50%\nband to 100%\nground red"
+  second = red_design("band to 50%\nband to 100%\nground red")
   stderr = "eggs: \"b.egg\" already exists, and only a file whose name ends in .svg is replaced\n"
   stdout = """
     Dye order: white > red
@@ -918,7 +980,7 @@ test "a second design isn't replaced by a sheet, and an old sheet is" with scena
     2. Melt the wax off. Whatever was left bare is red.
 
     """
-  with_design("{red_on_white}band to 100% in 8 panels\nground red", () => {
+  with_design(red_design("band to 100% in 8 panels\nground red"), () => {
     scenarios.write_file("b.egg", second)
     expect run_command("in.egg b.egg") == CommandResult { exit_code: 2, stderr }
     expect read_file("b.egg") == second
@@ -937,7 +999,7 @@ test "a new file may have any name, but it's only replaced if that ends in .svg"
     each("a", "svg", "asvg", "a.svgz", "a.svg.egg", "a.svg.")
   }
 
-  with_design("{red_on_white}band to 100%", () => {
+  with_design(red_design("band to 100%"), () => {
     expect run_command("in.egg {name}").exit_code == 0
     saved = read_file(name)
     scenarios.write_file(name, "")
@@ -948,8 +1010,7 @@ test "a new file may have any name, but it's only replaced if that ends in .svg"
 
 test "that no order works is reported ahead of a file that can't be replaced" with scenarios {
   text = """
-    egg 58 by 44
-    shell white #fbf6ea
+    {hen}
     dye green #3f9b4b covers white
     dye blue #2a8fc4 covers blue
     dye red #c4211d covers white
@@ -967,7 +1028,7 @@ test "that no order works is reported ahead of a file that can't be replaced" wi
 }
 
 test "a design isn't replaced by its own sheet, even if its name ends in .svg" with scenarios {
-  text = "{red_on_white}band to 100% in 8 panels\nground red"
+  text = red_design("band to 100% in 8 panels\nground red")
   with_design(text, () => {
     scenarios.write_file("in.svg", text)
     expect run_command("in.svg in.svg")
@@ -978,6 +1039,9 @@ test "a design isn't replaced by its own sheet, even if its name ends in .svg" w
 
 test "a garland that follows its band is as large as fits, whatever its least" with scenarios {
   text = """
+    {hen}
+    dye red #c00 covers white
+    lines white width 0.6
     motif garland {each("least 70%", "", "least 20%")}
       petal red 9,6 11,8 width 1 mirrored
       dot red 0,0 width 1
@@ -1000,11 +1064,14 @@ test "a garland that follows its band is as large as fits, whatever its least" w
        - band 2, garland: 1 shrunk to 93%
 
     """
-  expect_run(text, CommandResult { stdout }, red_on_white)
+  expect_run(text, CommandResult { stdout })
 }
 
 test "a seed that fits is kept, though at its least it would be too wide" with scenarios {
   text = """
+    {hen}
+    dye red #c00 covers white
+    lines white width 0.6
     stylus 0.6
     motif seed least {each(30, 20)}%
       dot red 0,-3 width 1
@@ -1027,11 +1094,14 @@ test "a seed that fits is kept, though at its least it would be too wide" with s
        - band 1, row 2, seed: 36 shrunk to 80%
 
     """
-  expect_run(text, CommandResult { stdout }, red_on_white)
+  expect_run(text, CommandResult { stdout })
 }
 
 test "a rim that's too thin to see costs no bath, and spoils no order" with scenarios {
   text = """
+    {hen}
+    dye red #c00 covers white
+    lines white width 0.6
     dye black #000 covers {each("white", "white red")}
     stylus 0.6
     motif eye least 20%
@@ -1053,11 +1123,12 @@ test "a rim that's too thin to see costs no bath, and spoils no order" with scen
        - band 1, eye: 68 shrunk to 39%, fine shapes kept at stylus width
 
     """
-  expect_run(text, CommandResult { stdout }, red_on_white)
+  expect_run(text, CommandResult { stdout })
 }
 
 test "a rim and a ground of 0.06 mm each get their bath" with scenarios {
   text = """
+    {ball}
     dye gold #fb2 covers white
     dye red #c00 covers white gold
     dye black #000 covers white gold red
@@ -1092,11 +1163,12 @@ test "a rim and a ground of 0.06 mm each get their bath" with scenarios {
        - band 3, eye: 64 shrunk to 45%, fine shapes kept at stylus width
 
     """
-  expect_run(text, CommandResult { stdout }, "egg 44 by 44 widest 50%\nshell white #fff")
+  expect_run(text, CommandResult { stdout })
 }
 
 test "a ground that the lines leave 0.005 mm of is refused" with scenarios {
   text = """
+    {hen}
     dye red #c00 covers white
     dye black #000 covers white red
     stylus 0.8
@@ -1119,8 +1191,7 @@ fn bleach_design(is_reversed: Bool, used: Size) -> Text {
     List.filled_by(15, at => "dye {names[at]} #c00 covers white bleach {names[..at].join(" ")}")
   if is_reversed { dyes.reverse() }
   """
-    egg 58 by 44
-    shell white #fff
+    {hen}
     {dyes.join("\n")}
     dye bleach #eee covers {names.join(" ")}
     lines white width 0.6
