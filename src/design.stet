@@ -38,7 +38,7 @@ pub data Design {
 }
 
 pub fn Design.has_lines(self) -> Bool {
-  @bands.size > 1 or @bands.any(band => band.division.cut is not :spaces)
+  @bands.size > 1 or @bands.any(band => band.division.cut.has_lines())
 }
 
 type Heading = egg | shell | dye | lines | motif | band | dab | stylus

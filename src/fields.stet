@@ -13,6 +13,9 @@ pub type Cut =
   | crosses   // a panel cut into four triangles
   | stars     // a panel cut into eight triangles
 
+// Whether lines run between the cut's fields.
+pub fn Cut.has_lines(self) -> Bool { self is not :spaces }
+
 // A place in one repeat of a cut, as (across, down). Both run from 0 to 2.
 type Mark = (Int, Int)
 

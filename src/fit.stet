@@ -118,15 +118,15 @@ pub proof fn lowering_least_loses_nothing(
   }
 }
 
-// This is the test of fit.
+// The test of fit, for one size.
 fn Room.fits_at(self, egg: Egg, motif: Motif, turn: F64, spacing: Spacing, scale: Scale) -> Bool {
   // A few corners rule out most sizes quickly, however busy the motif is.
-  posed(motif.outermost, turn, scale).all(point => @may_hold(egg, point, spacing))
-    and @holds_outlines(egg, MotifCopy(motif, scale), turn, spacing)
+  posed(motif.outermost, turn, scale).all(point => @holds_point(egg, point, spacing))
+    and @holds_copy(egg, MotifCopy(motif, scale), turn, spacing)
 }
 
 // Whether one point lands clear of the border, even if it has gone around the egg to get there.
-fn Room.may_hold(self, egg: Egg, drawn: Flat, spacing: Spacing) -> Bool {
+fn Room.holds_point(self, egg: Egg, drawn: Flat, spacing: Spacing) -> Bool {
   if drawn.length() > egg.tip_to_tip() { return false }
   point = egg.wrap(@center, [drawn])[0]
   spot = region.nearest_turn(egg.spot_at(point), @field.middle().around)
@@ -136,7 +136,8 @@ fn Room.may_hold(self, egg: Egg, drawn: Flat, spacing: Spacing) -> Bool {
     and distance(point, @border) >= spacing.margin()
 }
 
-fn Room.holds_outlines(self, egg: Egg, shrunk: MotifCopy, turn: F64, spacing: Spacing) -> Bool {
+// Whether every outline lies clear of the border, without having gone around the egg.
+fn Room.holds_copy(self, egg: Egg, shrunk: MotifCopy, turn: F64, spacing: Spacing) -> Bool {
   // No two spots are farther apart than the tips.
   if shrunk.reach() > egg.tip_to_tip() { return false }
 

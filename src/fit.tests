@@ -204,7 +204,7 @@ test "a copy has the size that trying all its outlines at every percent gives" (
 
   var largest: Scale? = none
   for scale in 1..=100 {
-    if room.holds_outlines(hen, MotifCopy(pair, scale), F64(turn), spacing) { largest = scale }
+    if room.holds_copy(hen, MotifCopy(pair, scale), F64(turn), spacing) { largest = scale }
   }
 
   expect room.fit(hen, pair, F64(turn), spacing) == largest

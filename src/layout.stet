@@ -83,7 +83,7 @@ pub fn dividing_lines(design: Design, width: F64) -> List<Region> {
 
   // The map bends a ribbon's end near a tip, so a dot joins the lines that meet there.
   for (band, tip) in [(0, 0.0), (design.bands.size - 1, design.egg.tip_to_tip())] {
-    if design.bands[band].division.cut is not :spaces {
+    if design.bands[band].division.cut.has_lines() {
       lines.push(region.ring(design.egg, tip, width))
     }
   }
