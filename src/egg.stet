@@ -43,6 +43,16 @@ pub fn Egg.new(length: F64, width: F64, widest: F64) -> Egg {
 
 pub fn Egg.tip_to_tip(self) -> F64 { @tape[phase_steps] }
 
+// This is exact, since a band that ends at 0% or 100% is given just that distance. One that ends
+// anywhere else has a ring there, however near the tip that is.
+pub fn Egg.is_tip(self, down: F64) -> Bool { down == 0.0 or down == @tip_to_tip() }
+
+// This allows for rounding, which can leave the edge of a field's last row just short of the tip.
+pub fn Egg.is_nearly_tip(self, down: F64) -> Bool {
+  rounding = 1e-9
+  down < rounding or down > @tip_to_tip() - rounding
+}
+
 pub fn Egg.down_to_widest(self) -> F64 { @spot_at(vec3(0.0, @width / 2.0, -@sag)).down }
 
 pub fn Egg.point_at(self, spot: Spot) -> Point {

@@ -1,5 +1,6 @@
 // Finds where a motif sits in a field, and how large it can be there.
-import math { pi, tau }
+import math { tau }
+import ./cap { Cap }
 import ./copies { MotifCopy }
 import ./egg { Egg, Flat, Point, Spot }
 import ./fields { Field }
@@ -9,26 +10,44 @@ import ./region { Region }
 
 // The space that one motif has to itself.
 pub type Room {
-  field: Field,
+  extent: Extent,
   center: Spot,
   border: List<Point>,  // a path that ends where it began
-  is_cap: Bool,
+}
+
+// A row of a field is a smaller field.
+type Extent = field(Field) | cap(Cap)
+
+fn Extent.contains(self, spot: Spot) -> Bool {
+  match self {
+    :field(field) => field.contains(spot)
+    :cap(cap) => cap.contains(spot)
+  }
+}
+
+// Whether it has this place on the shell, however many turns about the egg were made to get there.
+fn Extent.contains_on_any_lap(self, spot: Spot) -> Bool {
+  match self {
+    // The widest field is a lone slant, which goes a whole turn each way from its middle.
+    :field(field) => {
+      near = region.nearest_turn(spot, field.middle().around)
+      [0.0, -tau, tau].any(lap => field.contains(Spot { ..near, around: near.around + lap }))
+    }
+    :cap(cap) => cap.contains(spot)
+  }
 }
 
 // A field that narrows to a point has its motif where there's most space. Others have it centered.
 pub fn Room.of_field(egg: Egg, field: Field) -> Room {
   border = closed_path(egg, region.of_corners(egg, field.corners))
   is_pointed =
-    field.corners.size == 3 or field.top() < 1e-9 or field.bottom() > egg.tip_to_tip() - 1e-9
+    field.corners.size == 3 or egg.is_nearly_tip(field.top()) or egg.is_nearly_tip(field.bottom())
   center = if is_pointed { roomiest_spot(egg, field, border) } else { field.middle() }
-  Room { field, center, border, is_cap: false }
+  Room { extent: :field(field), center, border }
 }
 
-// An undivided field between a tip and a ring, whose motif sits right on the tip.
-pub fn Room.of_cap(egg: Egg, field: Field, tip: F64, ring: F64) -> Room {
-  rim = region.edge(egg, Spot { down: ring, around: -pi }, Spot { down: ring, around: pi })
-  center = Spot { down: tip, around: 0.0 }
-  Room { field, center, border: closed_path(egg, rim), is_cap: true }
+pub fn Room.of_cap(egg: Egg, cap: Cap) -> Room {
+  Room { extent: :cap(cap), center: cap.center(), border: closed_path(egg, cap.border(egg)) }
 }
 
 fn closed_path(egg: Egg, spots: [Spot]) -> List<Point> {
@@ -129,11 +148,7 @@ fn Room.fits_at(self, egg: Egg, motif: Motif, turn: F64, spacing: Spacing, scale
 fn Room.holds_point(self, egg: Egg, drawn: Flat, spacing: Spacing) -> Bool {
   if drawn.length() > egg.tip_to_tip() { return false }
   point = egg.wrap(@center, [drawn])[0]
-  spot = region.nearest_turn(egg.spot_at(point), @field.middle().around)
-
-  // The widest field is a lone slant, which goes a whole turn each way from its middle.
-  [0.0, -tau, tau].any(lap => @contains(Spot { ..spot, around: spot.around + lap }))
-    and distance(point, @border) >= spacing.margin()
+  @extent.contains_on_any_lap(egg.spot_at(point)) and distance(point, @border) >= spacing.margin()
 }
 
 // Whether every outline lies clear of the border, without having gone around the egg.
@@ -145,10 +160,10 @@ fn Room.holds_copy(self, egg: Egg, shrunk: MotifCopy, turn: F64, spacing: Spacin
   shrunk.layers.all(layer => layer.outlines.all(outline => {
     drawn = posed(outline, turn, shrunk.scale)
     start = @spot_reached(egg, drawn[0])
-    if not @contains(start) { return false }
+    if not @extent.contains(start) { return false }
 
     points = egg.wrap(@center, subdivided(drawn, min(spacing.gap, grain(egg))))
-    region.traced(egg, start, points).all(spot => @contains(spot))
+    region.traced(egg, start, points).all(spot => @extent.contains(spot))
       and points.all(point => distance(point, @border) >= spacing.margin())
   }))
 }
@@ -159,10 +174,6 @@ fn Room.spot_reached(self, egg: Egg, point: Flat) -> Spot {
   steps = 1 + ((point.length() / grain(egg)).floor().to_int() else panic("lengths are finite"))
   way = List.filled_by(steps, step => point.scale(F64(step + 1) / F64(steps)))
   region.traced(egg, @center, egg.wrap(@center, way))[steps - 1]
-}
-
-fn Room.contains(self, spot: Spot) -> Bool {
-  if @is_cap { @field.top() <= spot.down <= @field.bottom() } else { @field.contains(spot) }
 }
 
 // Lays one of a motif's outlines in the room.

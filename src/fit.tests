@@ -1,3 +1,4 @@
+import math { pi }
 import vectors { vec2 }
 import ./fields { Cut, Division }
 import ./figures { Figure, Symmetry }
@@ -40,8 +41,8 @@ test "a dot whose edge goes right around the egg and back into the field doesn't
 }
 
 test "a cap holds a motif over the tip" {
-  cap = Division { top: 0.0, bottom: 9.05, cut: :spaces, count: 1 }.fields()[0]
-  expect Room.of_cap(hen, cap, 0.0, 9.05).fit(hen, dot(20.0), 0.0, spacing) == 80
+  cap = Cap { tip: 0.0, ring: 9.05 }
+  expect Room.of_cap(hen, cap).fit(hen, dot(20.0), 0.0, spacing) == 80
 }
 
 test "motifs shrink toward the tip, and the last is dropped" {
@@ -95,14 +96,14 @@ fn is_symmetric(field: Field) -> Bool {
 }
 
 // Tries spots on the way from each corner, and from the middle of each side, to the field's middle.
-fn most_room_seen(egg: Egg, room: Room) -> F64 {
+fn most_room_seen(egg: Egg, field: Field, border: [Point]) -> F64 {
   var most = 0.0
-  for at, corner in room.field.corners {
-    next = room.field.corners[(at + 1) % room.field.corners.size]
+  for at, corner in field.corners {
+    next = field.corners[(at + 1) % field.corners.size]
     for start in [corner, corner.mix(next, 0.5)] {
       for step in 1..=10 {
-        spot = start.mix(room.field.middle(), F64(step) / 10.0)
-        most = max(most, distance(egg.point_at(spot), room.border))
+        spot = start.mix(field.middle(), F64(step) / 10.0)
+        most = max(most, distance(egg.point_at(spot), border))
       }
     }
   }
@@ -124,7 +125,8 @@ test "a motif is on the axis of a symmetric field, and has the most room in a po
     }
 
     if field.corners.size == 3 or field.top() == 0.0 or field.bottom().is_near(whole, 1e-10) {
-      expect distance(egg.point_at(room.center), room.border) > 0.97 * most_room_seen(egg, room)
+      expect distance(egg.point_at(room.center), room.border)
+        > 0.97 * most_room_seen(egg, field, room.border)
     }
   }
 }

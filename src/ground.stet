@@ -31,7 +31,7 @@ fn sides_of(egg: Egg, division: Division, field: Field, line_width: F64) -> List
   for at, from in field.corners {
     to = field.corners[(at + 1) % field.corners.size]
     is_level = from.down == to.down
-    if division.cut.has_lines() or (is_level and 0.0 < from.down < egg.tip_to_tip()) {
+    if division.cut.has_lines() or (is_level and not egg.is_tip(from.down)) {
       sides.push(Side { from, to, covered: line_width / 2.0 })
     } else if not is_level and division.count > 1 {
       sides.push(Side { from, to, covered: 0.0 })

@@ -1,4 +1,5 @@
 // Turns a design into the colored areas on its egg.
+import ./cap { Cap }
 import ./copies { MotifCopy }
 import ./design { Band, Design }
 import ./dyes { ColorId }
@@ -176,18 +177,7 @@ fn Layout.add_stamp(edit self, stamp: Stamp, motif: Motif, band: Int, row: Int?,
 }
 
 fn rooms_of(egg: Egg, band: Band, field: Field) -> List<Room> {
-  division = band.division
-  if division.cut is :spaces and division.count == 1 and band.rows == 1 {
-    (has_top, has_bottom) = (division.top == 0.0, division.bottom == egg.tip_to_tip())
-    if has_top and not has_bottom {
-      return [Room.of_cap(egg, field, division.top, division.bottom)]
-    }
-
-    if has_bottom and not has_top {
-      return [Room.of_cap(egg, field, division.bottom, division.top)]
-    }
-  }
-
+  if Cap.of_band(egg, band.division, band.rows) is some(cap) { return [Room.of_cap(egg, cap)] }
   field.rows(band.rows).map(row => Room.of_field(egg, row))
 }
 
