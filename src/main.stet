@@ -1,6 +1,6 @@
 // eggs DESIGN SHEET
 //
-// Prints the stages of waxing and dyeing that produce a design, and draws them on an SVG sheet.
+// Prints the steps of waxing and dyeing that produce a design, and draws them on an SVG sheet.
 import cli
 import io
 import system

@@ -42,9 +42,9 @@ pub spec fn works_without(dyes: Table, colors: [ColorId], member: ColorId) -> Bo
 }
 
 // If `is_surely_shortest`, no order has fewer baths, or as few and fewer dabs.
-pub data Found { colors: List<ColorId>, is_surely_shortest: Bool }
+pub data Order { colors: List<ColorId>, is_surely_shortest: Bool }
 
-pub fn find(dyes: Table, wanted: [ColorId]) -> Found {
+pub fn find(dyes: Table, wanted: [ColorId]) -> Order {
   require dyes.size > 0, every color in wanted { color < dyes.size }
   claim if succeeds { is_order(dyes, wanted, result.colors) }
   claim if fails NoOrder { conflicts } {
@@ -52,15 +52,15 @@ pub fn find(dyes: Table, wanted: [ColorId]) -> Found {
   }
 
   atlas = atlas_of(dyes)
-  found = conflicts_among(dyes, atlas, wanted)
-  if not found.is_empty() { fail NoOrder { conflicts: found } }
+  conflicts = conflicts_among(dyes, atlas, wanted)
+  if not conflicts.is_empty() { fail NoOrder { conflicts } }
   long = order_for(dyes, atlas, wanted)
     else fail NoOrder { conflicts: [:group(group_at_fault(dyes, atlas, wanted))] }
   if shortcut.fewest_baths(dyes, wanted) is some(short) and works(dyes, wanted, short) {
-    return Found { colors: short, is_surely_shortest: true }
+    return Order { colors: short, is_surely_shortest: true }
   }
 
-  Found { colors: long, is_surely_shortest: needs_every_bath(dyes, wanted, long) }
+  Order { colors: long, is_surely_shortest: needs_every_bath(dyes, wanted, long) }
 }
 
 // Whether each bath is of a different color, which no order could do without.
@@ -117,12 +117,12 @@ fn conflicts_among(dyes: Table, atlas: [Routes], wanted: [ColorId]) -> List<Conf
   proved require is_atlas(dyes, atlas), every color in wanted { color < dyes.size }
   claim every conflict in result { is_real(dyes, wanted, conflict) }
 
-  var found = List<Conflict>()
+  var conflicts = List<Conflict>()
   for at, one in wanted {
     // A dab can't save this one. If it had a color to go on, it could be a bath after that color.
     if atlas[shell][one] is none {
       proof no_order_reaches(dyes, atlas, one)
-      found.push(:unreachable(one))
+      conflicts.push(:unreachable(one))
       continue
     }
 
@@ -131,12 +131,12 @@ fn conflicts_among(dyes: Table, atlas: [Routes], wanted: [ColorId]) -> List<Conf
       if atlas[shell][other] is not none
           and not goes_with(atlas, one, [other])
           and stops_for(dyes, atlas, [other, one]) is none {
-        found.push(:clash(other, one))
+        conflicts.push(:clash(other, one))
       }
     }
   }
 
-  found
+  conflicts
 }
 
 // Whether a bath of this color can be reached, and can come before or after each of the others.
@@ -165,7 +165,7 @@ fn stops_for(dyes: Table, atlas: [Routes], wanted: [ColorId]) -> List<ColorId>? 
 
   if not baths.all(color => goes_with(atlas, color, baths)) { return none }
 
-  dabs = wanted.filter(color => not baths.any(egg => dyes.gives(egg, color)))
+  to_dab = wanted.filter(color => not baths.any(egg => dyes.gives(egg, color)))
   all: List<ColorId> = List.filled_by(dyes.size, color => color)
   usable = all.filter(color => goes_with(atlas, color, baths))
   prove every color in 0..dyes.size {
@@ -174,14 +174,14 @@ fn stops_for(dyes: Table, atlas: [Routes], wanted: [ColorId]) -> List<ColorId>? 
 
   prove every order: List<ColorId> {
     if is_order(dyes, wanted, order) {
-      bases.is_walk(dyes, usable, order) and bases.yields_all(dyes, order, dabs)
+      bases.is_walk(dyes, usable, order) and bases.yields_all(dyes, order, to_dab)
     }
   }
 
-  walk = try bases.find(dyes, usable, dabs)
+  walk = try bases.find(dyes, usable, to_dab)
   proof order_is_compatible(dyes, atlas, walk)
   prove every egg in walk { goes_with(atlas, egg, baths) }
-  baths + walk.filter(egg => dabs.any(dab => dyes.gives(egg, dab)))
+  baths + walk.filter(egg => to_dab.any(dab => dyes.gives(egg, dab)))
 }
 
 // Finds an order whenever there is one, though it may have more baths than it needs.

@@ -139,7 +139,7 @@ fn expect_as_the_model_says(dyes: Table, wanted: [ColorId]) {
     .filter(order => is_met(dyes, wanted, order))
     .min_by(order => (order.size, wanted.count(color => not order.has(color))))
   if best is some(order) {
-    expect find(dyes, wanted) == Found { colors: order, is_surely_shortest: true }
+    expect find(dyes, wanted) == Order { colors: order, is_surely_shortest: true }
 
     // `find` only comes this way on a large palette.
     fallback = order_for(dyes, atlas_of(dyes), wanted) else panic("there's an order")

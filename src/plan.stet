@@ -1,7 +1,7 @@
 // A laid-out egg, with an order of baths and the steps that give each of its areas its color.
 import ./dyes { ColorId, Table }
 import ./layout { Area, are_told_apart }
-import ./order { Found, NoOrder, is_order, is_real }
+import ./order { Order, NoOrder, is_order, is_real }
 import ./wax { Coat, Step }
 
 pub type Plan {
@@ -58,7 +58,7 @@ pub fn Plan.new(dyes: Table, take areas: List<Area>) -> Plan {
   }
 
   wanted = colors_of(areas)
-  Found { colors, is_surely_shortest } = order.find(table_for(dyes, areas), wanted)
+  Order { colors, is_surely_shortest } = order.find(table_for(dyes, areas), wanted)
   Plan { areas, colors, steps: wax.steps_for(dyes, colors, wanted), is_surely_shortest }
 }
 

@@ -20,7 +20,7 @@ pub fn unit_of(egg_length: F64) -> F64 { egg_length / 50.0 }
 // A ball, a hen's, a goose's and a quail's, and then the most pointed that are allowed.
 const eggs = [(40, 40, 50), (58, 44, 56), (86, 58, 54), (30, 24, 60), (60, 20, 70), (60, 20, 30)]
 
-// Red needs an orange rinse after green, so some stages add no wax.
+// Red needs an orange rinse after green, so some steps add no wax.
 pub fn opening(egg: (Int, Int, Int), lines: Str) -> Text {
   (length, width, widest) = egg
   u = unit_of(F64(length))

@@ -83,6 +83,7 @@ fn subpath(egg: Egg, outline: [Flat]) -> Text {
   "M{points.join(" ")}Z"
 }
 
+// A row's id has its step's number, though it begins with "stage-".
 fn row(design: Design, plan: Plan, now: Size) -> Html {
   var views = List<Html>()
   for column, view in View.all {

@@ -152,14 +152,14 @@ fn ground_and_line_probes(shown: Sample, count: Size) -> List<Probe> {
     .filter_map(spot => probe_at(shown.design, spot))
 }
 
-data Step { heading: Text, areas: List<Text> }
+data PrintedStep { heading: Text, areas: List<Text> }
 
-fn steps_in(instructions: Str) -> List<Step> {
-  var steps = List<Step>()
+fn steps_in(instructions: Str) -> List<PrintedStep> {
+  var steps = List<PrintedStep>()
   for line in (instructions.cut_text("\n\n").1 else panic("the steps follow a gap")).lines() {
     match line.strip_prefix("   - ") {
       some(area) => steps[steps.size - 1].areas.push(area)
-      none => steps.push(Step { heading: line, areas: [] })
+      none => steps.push(PrintedStep { heading: line, areas: [] })
     }
   }
 
@@ -178,8 +178,8 @@ fn expect_pictures_match_steps(shown: Sample, probes: [Probe]) {
   ids = Map.of(paints.keys(), name => (name, paints.keys().find(name) else panic("it's a key")))
   for probe in probes {
     var color = "white", is_waxed = false, expected = List<Text>()
-    for stage, step in steps {
-      keys = drawing.rows[stage].legend
+    for now, step in steps {
+      keys = drawing.rows[now].legend
       if step.areas.has(probe.area) {
         var label = "wax now"
         if step.heading.contains(". Dab ") {
@@ -190,8 +190,8 @@ fn expect_pictures_match_steps(shown: Sample, probes: [Probe]) {
           expect keys[label][1..] == [paints[dye]] and not keys.has("wax now")
           color = dye
         } else {
-          is_before_dab = steps[stage + 1].heading.contains(". Dab ")
-            and not step.heading.contains("dye the egg ")
+          is_before_dab =
+            steps[now + 1].heading.contains(". Dab ") and not step.heading.contains("dye the egg ")
           expect step.heading.contains(
             "Wax what stays {color}{if is_before_dab { "." } else { "," }}"
           )
@@ -201,7 +201,7 @@ fn expect_pictures_match_steps(shown: Sample, probes: [Probe]) {
         expected.push(keys[label][0])
         is_waxed = true
       } else {
-        expect stage == steps.size - 1
+        expect now == steps.size - 1
           or keys[if is_waxed { "already under wax" } else { "leave bare" }].has(paints[color])
         expected.push(paints[color])
       }
@@ -215,12 +215,12 @@ fn expect_pictures_match_steps(shown: Sample, probes: [Probe]) {
     for column, camera in cameras {
       point = camera.sees(wanted.egg, probe.spot) else continue
       here = drawing.groups_at(point)
-      for stage, each in drawing.rows {
+      for now, each in drawing.rows {
         seen = each.pictures[column]
         top = seen.layers.last_where(
           layer => here.has(layer.group) and not is_pencil(layer.group, probe)
         )
-        expect seen.caption == camera.caption and top?.paint == expected[stage]
+        expect seen.caption == camera.caption and top?.paint == expected[now]
       }
     }
   }
@@ -370,13 +370,13 @@ test "a row's legend has just the paints that its pictures use" {
 
 fn expect_legends_match_pictures(shown: Sample) {
   drawing = Drawing.read(draw(shown.design, Plan(shown.design.palette.dyes, shown.layout.areas)))
-  for stage in drawing.rows[..drawing.rows.size - 1] {
-    layers = stage.pictures.flat_map(seen => seen.layers)
+  for each in drawing.rows[..drawing.rows.size - 1] {
+    layers = each.pictures.flat_map(seen => seen.layers)
     used =
       layers.filter(layer => not drawing.groups[layer.group].is_empty()).map(layer => layer.paint)
 
     // A dab's key ends with its dye, which the pictures don't show until the next row.
-    keys = stage.legend.map((label, paints) => {
+    keys = each.legend.map((label, paints) => {
       paints.first_items(paints.size - Int(label.starts_with("dab "))).map(paint => "{paint}")
     })
 

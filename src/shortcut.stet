@@ -3,40 +3,44 @@
 // already.
 import ./dyes { ColorId, Table, shell }
 
-// The budget is for states times colors, since that's how the memory grows. This is enough to try
-// everything for a palette of 15 colors, which has 15 * 2^14 states.
+// The budget is for nodes times colors, since that's how the memory grows. This is enough to try
+// everything for a palette of 15 colors, which has 15 * 2^14 nodes.
 const full_budget = 4_000_000
 
-// The egg's color, the wanted colors that it hasn't had yet, and those of them that could have been
-// dabbed on by now. Both lists follow from which colors it has had, so dabs add no states.
-data State { color: ColorId, missing: List<ColorId>, dabs: List<ColorId> }
-data Step { state: State, baths: Size, previous: Size? }
+// The egg's color, the wanted colors that it hasn't had yet, and those of them that have had a
+// base, and so could be dabbed. Both lists follow from which colors it has had, so dabs add no
+// nodes.
+data Progress { color: ColorId, missing: List<ColorId>, with_base: List<ColorId> }
 
-fn State.after(self, dyes: Table, color: ColorId) -> State {
+// A point of the search, and the position of the one that it was reached from.
+data Node { progress: Progress, baths: Size, previous: Size? }
+
+fn Progress.after_bath(self, dyes: Table, color: ColorId) -> Progress {
   missing = @missing.filter(other => other != color)
-  var dabs = List<ColorId>()
+  var with_base = List<ColorId>()
   for dye in dyes.dabbable {
-    if missing.has(dye) and (@dabs.has(dye) or dyes.covers(dye, color)) { dabs.push(dye) }
+    if missing.has(dye) and (@with_base.has(dye) or dyes.covers(dye, color)) { with_base.push(dye) }
   }
 
-  State { color, missing, dabs }
+  Progress { color, missing, with_base }
 }
 
-fn State.is_finished(self) -> Bool { @dabs.size == @missing.size }
+fn Progress.is_finished(self) -> Bool { @with_base.size == @missing.size }
 
 pub fn fewest_baths(dyes: Table, wanted: [ColorId], budget: Int = full_budget) -> List<ColorId>? {
-  start = State { color: shell, missing: wanted, dabs: [] }.after(dyes, shell)
-  var steps: List<Step> = [Step { state: start, baths: 0, previous: none }], seen = Set.of([start])
+  start = Progress { color: shell, missing: wanted, with_base: [] }.after_bath(dyes, shell)
+  var nodes: List<Node> = [Node { progress: start, baths: 0, previous: none }]
+  var seen = Set.of([start])
   var at: Size = 0
-  while at < steps.size and steps.size * dyes.size <= budget {
-    (state, baths) = (steps[at].state, steps[at].baths)
-    if state.is_finished() { return colors_up_to(steps, fewest_dabs(steps, at)) }
+  while at < nodes.size and nodes.size * dyes.size <= budget {
+    (progress, baths) = (nodes[at].progress, nodes[at].baths)
+    if progress.is_finished() { return colors_up_to(nodes, fewest_dabs(nodes, at)) }
     for dye in 0..dyes.size {
-      if not dyes.covers(dye, state.color) { continue }
-      next = state.after(dyes, dye)
+      if not dyes.covers(dye, progress.color) { continue }
+      next = progress.after_bath(dyes, dye)
       if not seen.has(next) {
         seen.add(next)
-        steps.push(Step { state: next, baths: baths + 1, previous: at })
+        nodes.push(Node { progress: next, baths: baths + 1, previous: at })
       }
     }
 
@@ -46,23 +50,26 @@ pub fn fewest_baths(dyes: Table, wanted: [ColorId], budget: Int = full_budget) -
   none
 }
 
-// The search is breadth first, so every step with as few baths as the first to finish is known.
-fn fewest_dabs(steps: [Step], first: Size) -> Size {
+// The search is breadth first, so every node with as few baths as the first to finish is known.
+fn fewest_dabs(nodes: [Node], first: Size) -> Size {
   var best = first
-  for at in first..steps.size {
-    step = steps[at]
-    if step.baths > steps[first].baths { break }
-    if step.state.is_finished() and step.state.dabs.size < steps[best].state.dabs.size { best = at }
+  for at in first..nodes.size {
+    node = nodes[at]
+    if node.baths > nodes[first].baths { break }
+    if node.progress.is_finished()
+        and node.progress.with_base.size < nodes[best].progress.with_base.size {
+      best = at
+    }
   }
 
   best
 }
 
-fn colors_up_to(steps: [Step], last: Size) -> List<ColorId> {
+fn colors_up_to(nodes: [Node], last: Size) -> List<ColorId> {
   var colors = List<ColorId>(), next: Size? = last
   while next is some(at) {
-    colors.push(steps[at].state.color)
-    next = steps[at].previous
+    colors.push(nodes[at].progress.color)
+    next = nodes[at].previous
   }
 
   colors.reversed()
