@@ -10,7 +10,14 @@ const least_thickness = 0.03
 // A side of a field, and how much of the field is covered along it.
 data Side { from: Spot, to: Spot, covered: F64 }
 
-pub fn shows(egg: Egg, division: Division, field: Field, line_width: F64) -> Bool {
+// Whether the lines would leave too little of some field in the band to be seen.
+pub fn is_smothered(egg: Egg, division: Division, line_width: F64) -> Bool {
+  var kinds = division.fields().sorted_by(field => field.kind)
+  kinds.dedup_by(field => field.kind)
+  kinds.any(field => not shows(egg, division, field, line_width))
+}
+
+fn shows(egg: Egg, division: Division, field: Field, line_width: F64) -> Bool {
   sides = sides_of(egg, division, field, line_width)
   if sides.all(side => side.covered == 0.0) { return true }
 

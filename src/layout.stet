@@ -44,7 +44,7 @@ pub spec fn are_told_apart(areas: [Area]) -> Bool {
 pub fn lay_out(design: Design) -> Layout {
   var layout = Layout {}
   for index, band in design.bands {
-    if is_smothered(design, band) {
+    if ground.is_smothered(design.egg, band.division, design.spacing.line_width) {
       fail Mistake { line: band.line, message: "this band's fields are narrower than its lines" }
     }
 
@@ -90,13 +90,6 @@ pub fn dividing_lines(design: Design, width: F64) -> List<Region> {
   }
 
   lines
-}
-
-// Whether the lines would leave too little of some field to be seen.
-fn is_smothered(design: Design, band: Band) -> Bool {
-  var kinds = band.division.fields().sorted_by(field => field.kind)
-  kinds.dedup_by(field => field.kind)
-  kinds.any(field => not ground.shows(design.egg, band.division, field, design.spacing.line_width))
 }
 
 fn Layout.add(edit self, take area: Area) {
