@@ -93,21 +93,23 @@ test "a table that's too large to search still gets an order" {
   expect find(Table { size: 21, pairs }, wanted).colors == [shell] + wanted
 }
 
-// The claims don't rule out a panic, and `find` only comes this way on a large palette.
+// The claims don't rule out a panic, and `find` only returns this order on a large palette.
 test "the fallback finds an order whenever there is one, for every table of three dyes" {
   for pairs in subsets(possible) {
     dyes = Table { size: 4, pairs: Set.of(pairs) }
     atlas = atlas_of(dyes)
     for wanted in subsets([shell, yellow, green, orange]) {
-      if try_everything(pairs, wanted) is none { continue }
-      order = join_routes(dyes, atlas, line_up(dyes, atlas, wanted))
+      fallback = order_for(dyes, atlas, wanted)
+      expect (fallback is none) == (try_everything(pairs, wanted) is none)
+      order = fallback else continue
       expect order[0] == shell and wanted.all(color => order.has(color))
       for at in 1..order.size { expect pairs.has((order[at], order[at - 1])) }
     }
   }
 }
 
-// What follows is a slow model of orders with dabs, from the ticket's words.
+// What follows is a slow model of orders with dabs, which mustn't call the code that it checks. An
+// order gives a color if it has it, or if that color may be dabbed and covers one that it has.
 fn is_met(dyes: Table, wanted: [ColorId], order: [ColorId]) -> Bool {
   wanted.all(
     color => order.has(color)
@@ -141,7 +143,7 @@ fn expect_as_the_model_says(dyes: Table, wanted: [ColorId]) {
   if best is some(order) {
     expect find(dyes, wanted) == Order { colors: order, is_surely_shortest: true }
 
-    // `find` only comes this way on a large palette.
+    // `find` only returns this order on a large palette.
     fallback = order_for(dyes, atlas_of(dyes), wanted) else panic("there's an order")
     expect fallback[0] == shell and is_met(dyes, wanted, fallback)
     for at in 1..fallback.size { expect dyes.pairs.has((fallback[at], fallback[at - 1])) }
