@@ -89,7 +89,7 @@ test "a plan has the fewest baths and dabs, or says that it may not" (seed: u32,
 
   sample = Sample.of(text)
   palette = sample.design.palette
-  printed = instructions(Plan(palette.dyes, sample.layout.areas), palette)
+  printed = instructions(sample.plan(), palette)
   head = printed.cut_text("\n\n").0.lines()
   is_warned = head.last() == "This order may not be the shortest."
   expect is_warned == (head[0].count(" > ") > used)

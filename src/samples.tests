@@ -6,6 +6,7 @@ import ./egg { Spot }
 import ./fields { Cut, Field }
 import ./layout { Layout }
 import ./model
+import ./plan { Plan }
 import ./region { Region }
 
 // Both motifs are lopsided. Each begins with a triangle whose first side, its mast, goes straight
@@ -75,6 +76,27 @@ pub fn Sample.of(text: Str) -> Sample {
   wanted = design.read(text)
   laid_out = layout.lay_out(wanted)
   Sample { design: wanted, layout: laid_out }
+}
+
+pub fn Sample.plan(self) -> Plan { Plan(@design.palette.dyes, @layout.areas) }
+
+// Each dye covers only the one before it, so the colors that are passed in decide the baths.
+pub fn Sample.seeds(lines: Str, seed: Str, ground: Str) -> Sample {
+  text = """
+    egg 58 by 44
+    shell white #ffffff
+    dye green #00aa00 covers white
+    dye orange #ff8800 covers green
+    dye black #111111 covers orange
+    dye <bleach&> #eeeedd covers black
+    lines {lines} width 0.6
+    motif seed
+      dot {seed} 0,0 width 5
+    band to 100% in 2 panels
+      ground {ground} white
+      motifs seed
+    """
+  Sample.of(text)
 }
 
 // Each tip has a cap, and like fields of the belt have different motifs and turns.

@@ -7,52 +7,32 @@ import ./samples { Figure, Sample }
 import ./svg_reader { Drawing, between, cameras }
 import ./words
 
-const sample = """
-  egg 58 by 44
-  shell white #ffffff
-  dye green #00aa00 covers white
-  dye orange #ff8800 covers green
-  dye black #111111 covers orange
-  dye <bleach&> #eeeedd covers black
-  lines LINES width 0.6
-  motif seed
-    dot SEED 0,0 width 5
-  band to 100% in 2 panels
-    ground GROUND white
-    motifs seed
-  """
-
-fn planned(lines: Str, seed: Str, ground: Str) -> (Design, Plan) {
-  wanted =
-    design.read(sample.replace("LINES", lines).replace("SEED", seed).replace("GROUND", ground))
-  plan = Plan(wanted.palette.dyes, layout.lay_out(wanted).areas)
-  (wanted, plan)
-}
+fn Sample.svg(self) -> Text { draw(@design, @plan()) }
 
 test "a decorator who goes only by the sheet gets the colors that she chose" {
-  (wanted, plan) =
-    planned(each("white", "green", "black"), each("green", "orange"), each("white", "black"))
-  rows = draw(wanted, plan).split_text("id=\"stage-").map(part => "{part}")[1..]
-  for at, area in plan.areas {
+  shown =
+    Sample.seeds(each("white", "green", "black"), each("green", "orange"), each("white", "black"))
+  rows = shown.svg().split_text("id=\"stage-").map(part => "{part}")[1..]
+  for at, area in shown.plan().areas {
     for view in View.all {
       marker = "href='#{view.name}-{at}' fill='"
-      var has = wanted.palette.swatches[0], last_bath = has.name, times_waxed = 0
+      var has = shown.design.palette.swatches[0], last_bath = has.name, times_waxed = 0
       for text in rows[..rows.size - 1] {
-        shown = between(text, marker, "'")
-        if text.contains(">wax now<") and shown == between(text, "height='16' fill='", "'") {
+        paint = between(text, marker, "'")
+        if text.contains(">wax now<") and paint == between(text, "height='16' fill='", "'") {
           times_waxed += 1
         } else {
-          expect shown == "{has.color}"
+          expect paint == "{has.color}"
         }
 
         last_bath = between(text, "dye the egg ", ".")
         if times_waxed == 0 {
-          has = wanted.palette.swatches.first_where(swatch => swatch.name == last_bath)
+          has = shown.design.palette.swatches.first_where(swatch => swatch.name == last_bath)
             else panic("no such dye")
         }
       }
 
-      expect has == wanted.palette.swatches[area.color]
+      expect has == shown.design.palette.swatches[area.color]
       expect times_waxed == if has.name == last_bath { 0 } else { 1 }
       expect between(rows[rows.size - 1], marker, "'") == "{has.color}"
     }
@@ -60,30 +40,31 @@ test "a decorator who goes only by the sheet gets the colors that she chose" {
 }
 
 test "wax on a dark egg is drawn in a bright color" {
-  (wanted, plan) = planned("white", "black", "<bleach&>")
-  expect wax_color(wanted, plan, 0) == soot
-  expect markers.has(wax_color(wanted, plan, 3))
+  shown = Sample.seeds("white", "black", "<bleach&>")
+  expect wax_color(shown.design, shown.plan(), 0) == soot
+  expect markers.has(wax_color(shown.design, shown.plan(), 3))
 }
 
 test "lines are penciled in until they're waxed" {
-  (wanted, plan) = planned("orange", "green", "black")
-  expect draw(wanted, plan).count("#front-pencil") == 2
-  expect draw(wanted, plan).count(">pencil only<") == 2
+  shown = Sample.seeds("orange", "green", "black")
+  expect shown.svg().count("#front-pencil") == 2
+  expect shown.svg().count(">pencil only<") == 2
 }
 
 test "pencil is dark on a light egg, and light on a dark one" {
-  (wanted, plan) = planned("<bleach&>", "green", "black")
-  expect pencil_color(wanted, plan, 0) == pencils[0] and pencil_color(wanted, plan, 3) == pencils[1]
+  shown = Sample.seeds("<bleach&>", "green", "black")
+  expect pencil_color(shown.design, shown.plan(), 0) == pencils[0]
+    and pencil_color(shown.design, shown.plan(), 3) == pencils[1]
 }
 
 test "a color's name can't break the SVG" {
-  (wanted, plan) = planned("white", "black", "<bleach&>")
-  expect draw(wanted, plan).contains("dye the egg &lt;bleach&amp;&gt;.")
+  shown = Sample.seeds("white", "black", "<bleach&>")
+  expect shown.svg().contains("dye the egg &lt;bleach&amp;&gt;.")
 }
 
 test "a ground is one path, and each copy of a motif is its own" {
-  (wanted, plan) = planned("white", "green", "white")
-  svg = draw(wanted, plan)
+  shown = Sample.seeds("white", "green", "white")
+  svg = shown.svg()
   expect between(svg, "id='right-0'", "</g>").count("<path") == 1
   expect between(svg, "id='right-1'", "</g>").count("<path") == 2
 }
@@ -169,7 +150,7 @@ fn steps_in(instructions: Str) -> List<PrintedStep> {
 // Follows the printed steps at each probe, and looks there in every picture that shows it.
 fn expect_pictures_match_steps(shown: Sample, probes: [Probe]) {
   wanted = shown.design
-  plan = Plan(wanted.palette.dyes, shown.layout.areas)
+  plan = shown.plan()
   steps = steps_in(report.instructions(plan, wanted.palette))
   drawing = Drawing.read(draw(wanted, plan))
   expect drawing.rows.map(each => each.heading) == steps.map(step => step.heading)
@@ -254,7 +235,7 @@ test "wide lines are drawn at their width, right to the tips" {
 
 test "no line, as it's drawn, lies over the edge of a motif" (seed: u32, cut: Cut) {
   shown = Sample.random(seed, cut)
-  plan = Plan(shown.design.palette.dyes, shown.layout.areas)
+  plan = shown.plan()
   lines = plan.areas.find_where(area => area.name == "dividing lines") else return
   drawing = Drawing.read(draw(shown.design, plan))
   for camera in cameras {
@@ -270,7 +251,7 @@ test "the pictures are in reading order, and none covers another or runs off the
   ball = Sample.of(
     samples.opening((40, 40, 50), "gold width 1") + "band to 100% in 2 panels\nground red"
   )
-  drawing = Drawing.read(draw(ball.design, Plan(ball.design.palette.dyes, ball.layout.areas)))
+  drawing = Drawing.read(ball.svg())
   radius = F64(egg_length) / 2.0
   var bottom = 0.0
   for each in drawing.rows {
@@ -289,7 +270,7 @@ test "the pictures are in reading order, and none covers another or runs off the
 // Each area is stroked in its own paint, so an edge with no fill beside it shows as a stray line.
 fn expect_no_stray_lines(shape: Str, bands: Str) {
   shown = Sample.of(samples.opening((58, 44, 56), "white width 1") + "motif mark\n{shape}\n{bands}")
-  plan = Plan(shown.design.palette.dyes, shown.layout.areas)
+  plan = shown.plan()
   drawing = Drawing.read(draw(shown.design, plan))
   for camera in cameras {
     rim = drawing.groups["{camera.caption}-rim"][0]
@@ -319,15 +300,14 @@ test "every edge that's drawn borders its own area" (x: Shift, y: Shift, turn: u
 }
 
 // An egg that takes these colors in turn, with a panel of each, and then one more bath.
-fn striped(paints: [Color]) -> (Design, Plan) {
+fn striped(paints: [Color]) -> Sample {
   var text = "egg 58 by 44\nshell c0 {paints[0]}\nlines c0 width 0.5\n", names = "c0"
   for at, paint in paints[1..] + [rgb(0, 0, 0)] {
     text.add("dye c{at + 1} {paint} covers c{at}\n")
     names.add(" c{at + 1}")
   }
 
-  shown = Sample.of("{text}band to 100% in {paints.size + 1} spaces\nground {names}")
-  (shown.design, Plan(shown.design.palette.dyes, shown.layout.areas))
+  Sample.of("{text}band to 100% in {paints.size + 1} spaces\nground {names}")
 }
 
 test "new wax stands out on a brown egg that has been lime, turquoise, pink and blue" {
@@ -339,8 +319,8 @@ test "new wax stands out on a brown egg that has been lime, turquoise, pink and 
     rgb(41, 41, 255),
     rgb(43, 29, 18),
   ]
-  (wanted, plan) = striped(paints)
-  expect contrast(wax_color(wanted, plan, 5), paints) > 0.1
+  shown = striped(paints)
+  expect contrast(wax_color(shown.design, shown.plan(), 5), paints) > 0.1
 }
 
 test "new wax stands out from the egg and the pencil, even if each bath is the last wax's color" (
@@ -348,8 +328,8 @@ test "new wax stands out from the egg and the pencil, even if each bath is the l
 ) {
   var paints = start.map(((red, green, blue)) => rgb(red, green, blue))
   while paints.size <= 20 {
-    (wanted, plan) = striped(paints)
-    new_wax = wax_color(wanted, plan, paints.size - 1)
+    shown = striped(paints)
+    new_wax = wax_color(shown.design, shown.plan(), paints.size - 1)
     expect contrast(new_wax, paints + pencils) > 0.1
     paints.push(new_wax)
   }
@@ -357,7 +337,7 @@ test "new wax stands out from the egg and the pencil, even if each bath is the l
 
 test "an egg with no dividing lines has no key for pencil" {
   plain = Sample.of(samples.opening((58, 44, 56), "black width 1") + "band to 100%\nground red")
-  svg = draw(plain.design, Plan(plain.design.palette.dyes, plain.layout.areas))
+  svg = plain.svg()
   expect svg.count(">pencil only<") == 0
 }
 
@@ -369,7 +349,7 @@ test "a row's legend has just the paints that its pictures use" {
 }
 
 fn expect_legends_match_pictures(shown: Sample) {
-  drawing = Drawing.read(draw(shown.design, Plan(shown.design.palette.dyes, shown.layout.areas)))
+  drawing = Drawing.read(shown.svg())
   for each in drawing.rows[..drawing.rows.size - 1] {
     layers = each.pictures.flat_map(seen => seen.layers)
     used =
@@ -402,7 +382,7 @@ test "the pictures and their legends follow the dabs, wherever those come" {
   shown = Sample.of(
     "{opening}dab green gold\nband to 100% in 4 panels\nground {ground}\nmotifs flag hook"
   )
-  plan = Plan(shown.design.palette.dyes, shown.layout.areas)
+  plan = shown.plan()
   expect report.instructions(plan, shown.design.palette).lines()[1] == "Dabs: {dabs}"
   expect_pictures_match_steps(shown, motif_probes(shown) + ground_and_line_probes(shown, 150))
   expect_legends_match_pictures(shown)
@@ -428,7 +408,7 @@ test "new wax stands out from the dabs, even if each is the last wax's color" {
     )
 
     // The last dab is followed by the wax on the red lines.
-    plan = Plan(shown.design.palette.dyes, shown.layout.areas)
+    plan = shown.plan()
     next = wax_color(shown.design, plan, at - 1)
     expect plan.is_dab(at - 1) and contrast(next, paints) > 0.1
     expect contrast(wax_color(shown.design, plan, at), paints) > 0.1
@@ -465,5 +445,5 @@ test "a shrunk copy is drawn like one that was drawn small, with its fine shapes
 fn sheet_of_suns(sun: Str) -> Text {
   opening = samples.opening((44, 44, 50), "white width 0.6")
   shown = Sample.of("{opening}{sun}\nband to 100% in 12 panels\nground black\nmotifs sun")
-  draw(shown.design, Plan(shown.design.palette.dyes, shown.layout.areas))
+  shown.svg()
 }
