@@ -1,15 +1,14 @@
 // Draws the plan as one SVG sheet, with a row of views for each step. The last is the finished egg.
 // Each area's outline is written once for each view, and the rows only say how to paint it.
-import colors { Color, rgb }
 import markup
 import ./design { Design }
 import ./egg { Egg, Flat }
 import ./layout { Area }
+import ./paint { LegendKey, Meaning, legend_keys, paint_of, pencil_color }
 import ./plan { Plan }
 import ./region { Region }
 import ./report
 import ./view { View }
-import ./wax
 
 // These are in the sheet's own units, which are pixels on a screen.
 const margin = 40
@@ -97,7 +96,7 @@ fn row(design: Design, plan: Plan, now: Size) -> Html {
     <g id="stage-{now + 1}" transform="translate(0 {title_height + now * row_height})">
     <path d="M{margin},0 h{View.all.size * column_width}" stroke="#d8cfc0"/>
     <text x="{margin}" y="32" font-size="20">{report.step(plan, design.palette, now)}</text>
-    {legend(design, plan, now)}{views}</g>
+    {legend(legend_keys(design, plan, now))}{views}</g>
 
     """
 }
@@ -123,109 +122,42 @@ fn picture(design: Design, plan: Plan, now: Size, view: View) -> Html {
     """
 }
 
-// An area that's under wax shows the color that it was sealed in, and a bare one shows the last
-// bath.
-fn paint_of(design: Design, plan: Plan, area: Area, now: Size) -> Color {
-  match plan.coat(area, now) {
-    :bare => egg_color(design, plan, now)
-    :wax_now => wax_color(design, plan, now)
-    :waxed_earlier => design.palette.swatches[area.color].color
-  }
-}
-
-fn egg_color(design: Design, plan: Plan, now: Size) -> Color {
-  design.palette.swatches[plan.egg_color(now)].color
-}
-
-// The color that this step seals in, which is the egg's or a dab's.
-fn step_color(design: Design, plan: Plan, now: Size) -> Color {
-  design.palette.swatches[plan.steps[now].color].color
-}
-
-const soot = rgb(43, 29, 18)
-const markers = [rgb(0, 229, 255), rgb(255, 0, 204), rgb(118, 255, 3), rgb(41, 41, 255)]
-
-// New wax is drawn dark, as it comes from the stylus, unless the egg already has a color like that.
-fn wax_color(design: Design, plan: Plan, now: Size) -> Color {
-  var on_egg = List<Color>()
-  for earlier in 0..=now {
-    on_egg.push(egg_color(design, plan, earlier))
-    if plan.is_dab(earlier) { on_egg.push(step_color(design, plan, earlier)) }
+fn legend(keys: [LegendKey]) -> List<Html> {
+  var drawn = List<Html>(), left = margin
+  for key in keys {
+    drawn.push(key_at(left, key))
+    left += width_of(key.meaning)
   }
 
-  if contrast(soot, on_egg) > 0.25 { return soot }
-  marker = markers.max_by(each => contrast(each, on_egg)) else panic("there are markers")
-  if contrast(marker, on_egg) > 0.15 { marker } else { least_like(on_egg + pencils) }
+  drawn
 }
 
-// Chooses among six levels each of red, green and blue.
-fn least_like(taken: [Color]) -> Color {
-  grid = List.filled_by(216, at => rgb(u8(at / 36 * 51), u8(at / 6 % 6 * 51), u8(at % 6 * 51)))
-  grid.max_by(color => contrast(color, taken)) else panic("the grid has colors")
-}
-
-const pencils = [rgb(100, 100, 110), rgb(200, 200, 210)]
-
-// Until the dividing lines are waxed, the decorator needs to see where they'll go.
-fn pencil_color(design: Design, plan: Plan, now: Size) -> Color? {
-  if now == plan.last_step() or not design.has_lines() { return none }
-  if wax.coat(plan.steps, design.line_color, now) is not :bare { return none }
-  pencils.max_by(pencil => contrast(pencil, [egg_color(design, plan, now)]))
-}
-
-// The distance in Oklab to the nearest of the others. Black is 1 away from white.
-fn contrast(color: Color, others: [Color]) -> F64 {
-  (lightness, a, b) = color.to_oklab()
-  var least = F64.infinity()
-  for other in others {
-    (other_lightness, other_a, other_b) = other.to_oklab()
-    least = min(least, (lightness - other_lightness).hypot(a - other_a).hypot(b - other_b))
-  }
-
-  least
-}
-
-fn legend(design: Design, plan: Plan, now: Size) -> List<Html> {
-  if now == plan.last_step() { return [] }
-
-  var keys = List<Html>(), x = margin
-  if plan.is_dab(now) {
-    dye = design.palette.name(plan.steps[now].color)
-    paints = [wax_color(design, plan, now), step_color(design, plan, now)]
-    keys.push(key(edit x, "dab {dye}, then wax", paints))
-
-    // This key has a second swatch and more words, and a letter of the name may be an em wide.
-    x += 30 + 15 * dye.char_count()
-  } else if not plan.to_wax(now).is_empty() {
-    keys.push(key(edit x, "wax now", [wax_color(design, plan, now)]))
-  }
-
-  // Nothing is left bare for a final bath that's only there for a dab to go on.
-  if plan.areas.any(area => plan.coat(area, now) is :bare) {
-    keys.push(key(edit x, "leave bare", [egg_color(design, plan, now)]))
-  }
-
-  if pencil_color(design, plan, now) is some(pencil) {
-    keys.push(key(edit x, "pencil only", [pencil]))
-  }
-
-  var sealed = List<Color>()
-  for earlier in 0..now {
-    if not plan.to_wax(earlier).is_empty() { sealed.push(step_color(design, plan, earlier)) }
-  }
-
-  if not sealed.is_empty() { keys.push(key(edit x, "already under wax", sealed)) }
-  keys
-}
-
-// Moves `left` on to where the next key goes.
-fn key(edit left: Int, label: Str, paints: [Color]) -> Html {
+fn key_at(left: Int, key: LegendKey) -> Html {
   var x = left, squares = List<Html>()
-  left += key_width
-  for paint in paints {
+  for paint in key.paints {
     squares.push("<rect x='{x}' y='45' width='16' height='16' fill='{paint}' stroke='#6b5f52'/>")
     x += 20
   }
 
-  "{squares}<text x='{x + 4}' y='58'>{label}</text>\n"
+  "{squares}<text x='{x + 4}' y='58'>{label_of(key.meaning)}</text>\n"
+}
+
+fn label_of(meaning: Meaning) -> Text {
+  match meaning {
+    :dab(dye) => "dab {dye}, then wax"
+    :wax_now => "wax now"
+    :leave_bare => "leave bare"
+    :pencil_only => "pencil only"
+    :under_wax => "already under wax"
+  }
+}
+
+fn width_of(meaning: Meaning) -> Int {
+  match meaning {
+    // This key has a second swatch and more words, and a letter of the name may be an em wide.
+    :dab(dye) => key_width + 30 + 15 * dye.char_count()
+
+    // The key for what's under wax may need more, but nothing follows it.
+    :wax_now | :leave_bare | :pencil_only | :under_wax => key_width
+  }
 }
