@@ -1,11 +1,11 @@
 // Motifs as the decorator draws them: flat, in millimeters, with y pointing up.
 import math { tau }
-import ./cover { Disc, Piece }
+import ./cover { Disc }
 import ./dyes { ColorId }
 import ./egg { Flat }
 import ./figures { Figure, Outline, Symmetry, heading }
 
-// One figure with all its copies. The outlines are what's drawn. They cut corners off its dots and
+// One figure with all its repeats. The outlines are what's drawn. They cut corners off its dots and
 // round ends, which `discs` has as true circles.
 pub data Layer {
   name: Text,

@@ -223,9 +223,8 @@ test "wide lines are drawn at their width, right to the tips" {
 
 test "no line, as it's drawn, lies over the edge of a motif" (seed: u32, cut: Cut) {
   shown = Sample.random(seed, cut)
-  plan = shown.plan()
-  lines = plan.areas.find_where(area => area.name == "dividing lines") else return
-  drawing = Drawing.read(draw(shown.design, plan))
+  lines = shown.layout.areas.find_where(area => area.name == "dividing lines") else return
+  drawing = Drawing.read(shown.svg())
   for camera in cameras {
     shapes = drawing.groups["{camera.caption}-{lines}"]
     for spot in shown.copies().flat_map(placed => placed.regions.join([])) {
@@ -258,11 +257,10 @@ test "the pictures are in reading order, and none covers another or runs off the
 // Each area is stroked in its own paint, so an edge with no fill beside it shows as a stray line.
 fn expect_no_stray_lines(shape: Str, bands: Str) {
   shown = Sample.of(samples.opening((58, 44, 56), "white width 1") + "motif mark\n{shape}\n{bands}")
-  plan = shown.plan()
-  drawing = Drawing.read(draw(shown.design, plan))
+  drawing = Drawing.read(shown.svg())
   for camera in cameras {
     rim = drawing.groups["{camera.caption}-rim"][0]
-    for at in 0..plan.areas.size {
+    for at in 0..shown.layout.areas.size {
       for drawn in drawing.groups["{camera.caption}-{at}"] {
         expect drawn.stray_points().filter(point => rim.covers(point.scale(1.05))) == []
       }
