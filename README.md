@@ -1,21 +1,13 @@
 # Wax and Dye Eggs
 
-Plans a wax-resist egg. You describe the egg, its dividing lines, its motifs and which of your dyes
-cover which. `eggs` fits the motifs into the curved fields, finds a dye order, and prints the steps.
-It also saves an SVG sheet, with four side views and two end views of what to wax or dab at each
-step, and of the finished egg.
+On a wax-resist egg, each area keeps the color that it had when wax covered it. The `eggs` command
+plans such an egg for you. In a text file, you describe the egg, its dividing lines, its motifs and
+which of your dyes cover which. The command fits the motifs into the curved fields, finds an order
+of dyes, and tells you what to wax before each bath.
 
-    stet build -o tmp/eggs
-    tmp/eggs designs/rose.egg tmp/rose.svg
-    tmp/eggs designs/triangles.egg tmp/triangles.svg
+## Planning an egg
 
-If no dye order works, it names the colors at fault, leaves the sheet alone and exits with 1. It
-exits with 2 for a mistake in the design or the command, and with 3 if it can't write its output.
-
-The sheet replaces an existing file only if the name that you give ends in `.svg`, in capitals or
-not. For any other ordinary file, it prints no plan, changes nothing and exits with 2.
-
-## A design
+This design is in designs/flower.egg. It has ten red panels, with eight rows of flowers in each.
 
     egg 58 by 44
     shell white #fbf6ea
@@ -32,7 +24,13 @@ not. For any other ordinary file, it prints no plan, changes nothing and exits w
       motifs flower
       rows 8
 
-That prints:
+From the top of this project, build the command. Then give it the design, and a name for the sheet
+of pictures that it will save:
+
+    stet build -o tmp/eggs
+    tmp/eggs designs/flower.egg tmp/flower.svg
+
+The second command prints the plan:
 
     Dye order: white > gold > red
 
@@ -48,6 +46,20 @@ That prints:
        - band 1, row 2, flower: 10 shrunk to 88%
        - band 1, row 7, flower: 10 shrunk to 93%
        - band 1, row 8, flower: 10 shrunk to 40%
+
+The panels narrow toward the tips, so the flowers there were shrunk or dropped. Open tmp/flower.svg
+in a browser to see the sheet. It has four side views and two end views of what to wax or dab at
+each step, and of the finished egg. There are two fuller designs to try, in designs/rose.egg and
+designs/triangles.egg.
+
+If no dye order works, the command names the colors at fault, leaves the sheet alone and exits with
+code 1. It exits with 2 for a mistake in the design or the command line, and with 3 if it can't
+write its output.
+
+The sheet replaces an existing file only if the name that you give ends in `.svg`, in capitals or
+not. For any other ordinary file, the command prints no plan, changes nothing and exits with 2.
+
+## A design's lines
 
 Lengths are in millimeters, and angles in degrees clockwise. `//` begins a comment. The parts in
 brackets are optional, and go in the order shown.
@@ -103,7 +115,7 @@ a `-` counts as an entry. `rows N` repeats a field's motif N times down it. Rows
 
 A dye on the `dab` line can be put on with a toothpick, in place of a bath, if only motifs' shapes
 have its color. It goes on at the last point where the whole egg has a color that it covers, and is
-waxed straight away. With `dab gold` in the design above, the plan begins:
+waxed straight away. If you add the line `dab gold` to the flower design, the plan begins:
 
     Dye order: white > red
     Dabs: gold on white
@@ -134,8 +146,8 @@ Listing your dyes in the order that you'd expect to use them may then give a sho
 
 With a `stylus W` line, a design is refused if its `lines`, or any `line`, `curl` or `dot`, is less
 than W wide. In a shrunk copy of a motif, those shapes stop thinning at W, though their points still
-move in. Petals and polygons shrink as usual. With `stylus 0.6` in the design above, and the dot's
-width changed to 1.2, the last entry is:
+move in. Petals and polygons shrink as usual. If you add `stylus 0.6` to the flower design, and change
+the dot's width to 1.2, the last entry is:
 
        - band 1, row 8, flower: 10 shrunk to 40%, fine shapes kept at stylus width
 
@@ -153,55 +165,83 @@ onto the shell narrows what's far from its center: on a ball 44 mm across, by up
 and about 3% at 10 mm. A tip narrows it more: on the top of a 58 by 44 egg, by about 7% at 10 mm
 out, and 20% at 20 mm.
 
-## What's proved and what's tested
+## What's proved and what's only tested
 
-The proofs cover every run that finishes. They don't rule out a panic.
+A rule that's proved holds for every design, whenever the program finishes. The proofs don't rule
+out a crash. A rule that's only tested has held on all the examples that were tried.
 
-The rules below are proved of the plan that the program works out. What comes before and after that
-is only tested: reading your design, giving each area the place and color that you chose, wording
-the steps and messages, and drawing the sheet. An area is a ground, one shape of a motif in a band,
-or the dividing lines.
+The proofs are about the plan that the program works out. Reading your design, wording the steps and
+messages, and drawing the sheet are only tested, and so is every measurement on the curved shell.
+Below, an area is a ground, one shape of a motif in a band, or the dividing lines.
 
-| Proved | Only tested |
-|-|-|
-| Each bath covers the color before it, starting from the shell, and the steps go through just those baths. (The search for a shorter order isn't proved, so its answer is checked on every call.) | That the order has the fewest baths and dabs, or else says that it may not. |
-| A dye is dabbed only if it's on the `dab` line and isn't a bath. It goes only on shapes of its own color, at the last point where the egg has a color that it covers. | Which areas count as shapes, that you wax before you dab, and the order of the dabs. |
-| An area that takes the final dye is never waxed. Any other is listed in just one step: the one that dabs it, or else the first in which the egg has its color. No step lists a name twice. | That each list is printed under its own step's heading. |
-| Following the steps, dabs included, leaves each area in its color. | |
-| If you're told that no order works, none does, with dabs and any number of dyes. Each color, pair or group that's named is impossible by itself, and a group could be had without any one member. | That every color and pair at fault is named, and a group only if there are none. |
-| A motif's size is from `least` to 100%, and passes the program's test of fit. No larger size passes, and it's dropped only if none in that range does. Lowering `least` doesn't change the size of a copy that was kept. | That the test of fit keeps motifs off the lines and off each other, and passes those that have room. |
-| Every shape in a copy is placed at that copy's size, or is left out as covered. It's left out only if a later shape was kept at stylus width. | Which shapes are covered, that each row of each field gets the right copy, and the size that it measures on the shell. |
-| In the flat motif, a copy's lines, curls and dots are at least as wide as your stylus, to a billionth of a millimeter. None is widened beyond that, and no other shape is widened. | That a design with finer widths is refused, that a widened shape keeps its points, and that one of exactly W is left alone. |
-| A shrunk or dropped copy is counted once for `Crowded motifs:`, under its own size. A shrunk one is marked as having fine shapes just if one of them was widened. | That every copy is handed on to be counted. |
-| A design is never planned if a band has more grounds, motifs or turns than fields. | Dealing the lists out, and accepting those that aren't too long. |
-| No file is changed unless a plan was found. (That the sheet isn't the design's own file is checked on every run.) | |
-| The sheet is saved only under a name that ends in `.svg`, to standard output or error, or where the program has just looked and found no ordinary file. (It wouldn't see one that another program made in between.) | That new files and devices are accepted, and the refusal's message and exit code. |
+### Baths and wax
 
-Nothing about the geometry or the pictures is proved. Besides fixed examples, they're tested on
-made-up designs: six shapes of egg, every cut, and two lopsided motifs at several turns.
-- Each copy of a motif has a row of a field to itself, stays at least half of `gap` from the lines,
-  and has the turn that it was dealt. The fields come from a separate model of the table of cuts.
-- Each copy is measured on the shell, and the report has to give just those percents and counts. A
-  copy may measure up to 0.4 of a percent less than is reported.
-- The SVG is read back. At points in the grounds, lines and shapes, each view that faces the point
-  has to show the wax and the color that the printed steps put there. Points right at an area's
-  edge or a picture's rim aren't looked at, and nor is the shading.
-- The hairline around an area has to stay beside it, and a legend has just the paints that its
-  pictures use, besides a dab's dye. New wax stands out on an egg that has had up to 20 colors, and
-  on one with six dabs.
+These rules are proved:
+- If you follow the steps, dabs included, each area ends up in its color.
+- Each bath covers the color before it, starting from the shell, and the steps go through just those
+  baths. The search for a shorter order isn't proved, so its answer is checked on every run.
+- An area that takes the final dye is never waxed. Any other is listed in just one step: the one
+  that dabs it, or else the first in which the egg has its color. No step lists a name twice.
+- A dye is dabbed only if it's on the `dab` line and isn't a bath. It goes only on shapes of its own
+  color, at the last point where the egg has a color that it covers.
+- If you're told that no order works, then none does, even with dabs, and however many dyes you
+  have. Each color, pair or group that's named is impossible by itself, and a group could be had
+  without any one member.
 
-Keeping clear of the lines, and the report, are tested on those designs with a stylus too. One sheet
-of shrunk copies has to equal that of the same motif drawn small, with its fine shapes W wide.
+These are only tested:
+- Each area has the place and the color that you chose, and only a motif's areas count as shapes.
+- The order has the fewest baths and dabs, or else says that it may not.
+- You wax before you dab, the dabs come in the order of the `dye` lines, and each list is printed
+  under its own step.
+- Every color and pair at fault is named, and a group is named only if there are none.
 
-The order, and the colors at fault, are compared with a slow model: on every table of three dyes
-with every choice of dabs, and on made-up tables of up to ten. A script tries six dabs among 69 dyes.
-The warning is tested on made-up tables with up to 18 grounds, whose shortest order is known.
+### Motifs
 
-Which shapes are hidden is tested on made-up motifs, at widths from 0.1 to 399 mm and any direction
-and turn: shapes that are covered exactly, rims and holes of 0.05 mm, and heaps of dots and lines
-that are measured separately. A script gives refusals two seconds each, on motifs with 720 copies of
-a shape or with 800 shapes.
+These rules are proved:
+- Each copy has the largest size, from `least` to 100%, that passes the program's test of fit. It's
+  dropped only if no such size passes. Lowering `least` doesn't change the size of a copy that was
+  kept.
+- Every shape in a copy is placed at that copy's size, or is left out as covered. It's left out only
+  if a later shape was kept at stylus width.
+- On the flat motif, a copy's lines, curls and dots are at least as wide as your stylus, to a
+  billionth of a millimeter. None is widened beyond that, and no other shape is widened.
+- When a shrunk or dropped copy is counted for `Crowded motifs:`, it's counted once, under its own
+  size. It's marked as having fine shapes just if one of them was widened.
+- A design is never planned if a band has more grounds, motifs or turns than fields.
 
-The limits of 0.02 and 0.05 mm are tested on made-up cases whose thickness is known: rims, slits,
-holes and stacks of dots in copies of 1% to 99%, and belts, caps, wedges and every cut on eggs of up
-to 400 mm.
+These are only tested:
+- The test of fit passes motifs that have room. It keeps them off each other, and at least half of
+  `gap` from the lines.
+- A list that isn't too long is dealt out, so that each row of each field gets the right motif at
+  the right turn. Every crowded copy gets counted.
+- On the shell, a copy measures the percent that's reported, or up to 0.4 of a percent less.
+- Hidden shapes and fields are refused or left out by the limits of 0.02 and 0.05 mm given above.
+- A design with widths finer than your stylus is refused. A widened shape keeps its points, and one
+  that shrinks to exactly your stylus's width is left alone.
+
+### The pictures
+
+Nothing about the pictures is proved. These rules are only tested:
+- Each view shows the wax and the colors that the printed steps put there. The tests don't look at
+  the shading, or right at an area's edge or a picture's rim.
+- The hairline around an area stays beside it, and a legend has just the paints that its pictures
+  use, besides a dab's dye.
+- New wax stands out on an egg that has had up to 20 colors, and on one with six dabs.
+
+### Your files
+
+These rules are proved:
+- No file is changed unless a plan was found.
+- The sheet is saved only under a name that ends in `.svg`, to standard output or error, or where
+  the program has just looked and found no ordinary file. It wouldn't see a file that another
+  program made in between.
+
+The program checks on every run that the sheet isn't the design's own file. That it accepts new
+files and devices is only tested, as are its exit codes.
+
+## Changing the program
+
+Run `stet prove --thorough` for the proofs, and `stet test --thorough --scripts` for the tests. A
+module's tests are beside it in src/, those of the whole command are in src/main.tests and
+src/command/, and the scripts in test/ try the built program on real files and large designs.
+NOTES.md has the rules that must always hold, and the finer points that this page leaves out.

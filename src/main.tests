@@ -89,6 +89,20 @@ test "a damaged design is planned or refused, and never panics" (position: u16, 
   _ = Plan(damaged.palette.dyes, laid_out.areas) catch _ { return }
 }
 
+const readme: [u8] = embed "../README.md"
+const flower: [u8] = embed "../designs/flower.egg"
+
+test "README.md shows its example design, and what's printed for it" with scenarios {
+  with_design(flower.utf8_lossy(), () => {
+    printed = run_eggs().stdout
+    expect printed.starts_with("Dye order:")
+    for shown in [flower.utf8_lossy(), printed] {
+      indented = shown.lines().map(line => if line == "" { "\n" } else { "    {line}\n" }).join("")
+      expect readme.contains("\n\n{indented}\n")
+    }
+  })
+}
+
 const rose: [u8] = embed "../designs/rose.egg"
 const triangles: [u8] = embed "../designs/triangles.egg"
 
